@@ -1,0 +1,72 @@
+// A sum of words, and what it means for a key to solve one.
+import ./key { Digit, Key }
+import ./word { Letter, Word }
+
+pub data Sum { upper: Word, lower: Word, total: Word }
+
+// The number that some letters spell.
+pub spec fn value(letters: [Letter], key: Key) -> Int {
+  if letters.is_empty() { return 0 }
+  10 * value(letters[..letters.size - 1], key) + (key.digits[letters[letters.size - 1]] else 0)
+}
+
+// This is the whole rule of the game, and every verdict is proved against it. The key gives a digit
+// to just the letters of the sum, no number begins with zero, and the numbers add up. A Key can't
+// give two letters the same digit.
+pub spec fn solves(key: Key, sum: Sum) -> Bool {
+  spec (upper, lower, total) = (sum.upper.letters, sum.lower.letters, sum.total.letters)
+  (every letter: Letter {
+    (key.digits[letter] is not none)
+      == (upper.has(letter) or lower.has(letter) or total.has(letter))
+  })
+    and key.digits[upper[0]] != some(0)
+    and key.digits[lower[0]] != some(0)
+    and key.digits[total[0]] != some(0)
+    and value(upper, key) + value(lower, key) == value(total, key)
+}
+
+// Reads a sum that's written like "SEND+MORE=MONEY".
+pub fn Sum.parse(text: Str) -> Sum? {
+  (upper, some(rest)) = text.cut('+') else return none
+  (lower, some(total)) = rest.cut('=') else return none
+  Sum { upper: try Word.parse(upper), lower: try Word.parse(lower), total: try Word.parse(total) }
+}
+
+pub fn Sum.text(self) -> Text { "{@upper.text()}+{@lower.text()}={@total.text()}" }
+
+pub fn Sum.width(self) -> Size {
+  max(@total.letters.size, max(@upper.letters.size, @lower.letters.size))
+}
+
+pub fn Sum.uses(self, letter: Letter) -> Bool {
+  @upper.letters.has(letter) or @lower.letters.has(letter) or @total.letters.has(letter)
+}
+
+pub fn Sum.begins_with(self, letter: Letter) -> Bool {
+  letter == @upper.letters[0] or letter == @lower.letters[0] or letter == @total.letters[0]
+}
+
+pub fn Sum.is_solved_by(self, key: Key) -> Bool {
+  claim result == solves(key, self)
+
+  for letter in 0..word.alphabet_size {
+    if @uses(letter) != (key.digits[letter] is not none) { return false }
+  }
+
+  if key.holders[0] is some(nought) and @begins_with(nought) { return false }
+  number(@upper, key) + number(@lower, key) == number(@total, key)
+}
+
+// The number that a word spells. A blank letter counts as zero.
+pub fn number(spelled: Word, key: Key) -> Int {
+  claim result == value(spelled.letters, key)
+
+  var so_far = 0
+  for at, letter in spelled.letters {
+    invariant so_far == value(spelled.letters[..at], key)
+
+    so_far = 10 * so_far + (key.digits[letter] else 0)
+  }
+
+  so_far
+}
