@@ -1,0 +1,111 @@
+// The audit. It works through a sum from the units to the left, trying each free digit for each new
+// letter, and drops a way as soon as a column doesn't balance.
+import ./key { Digit, Key }
+import ./steps { add_column, blank_letter, goes_on_from, is_filled, lies_ahead, may_take }
+import ./sum { Sum, solves }
+import ./word { Letter, alphabet_size }
+
+// What was still possible once a column, and all those to its right, had balanced.
+pub type Column {
+  pub readonly ways: Int = 0,
+  // For each letter, there's a bit for each digit that it has in one of those ways.
+  digits_seen: [u16; alphabet_size] = [0; alphabet_size],
+}
+
+pub fn Column.allows(self, letter: Letter, digit: Digit) -> Bool {
+  (@digits_seen[letter] >> digit) & 1 == 1
+}
+
+fn Column.note(edit self, way: Key) {
+  @ways += 1
+  for digit, holder in way.holders {
+    if holder is some(letter) { @digits_seen[letter] |= u16(1) << digit }
+  }
+}
+
+pub type Verdict = no_solution | several | exactly_one
+
+pub type Audit {
+  pub readonly sum: Sum,
+  pub readonly answers: Set<Key>,
+  // The units come first.
+  pub readonly columns: List<Column>,
+}
+  // The audit has every answer that there is, and nothing else.
+  claim every key: Key { @answers.has(key) == solves(key, @sum) }
+
+pub fn Audit.of(sum: Sum) -> Audit {
+  claim result.sum == sum
+
+  var key = Key(), answers = Set<Key>(), columns = List.filled(sum.width(), Column {})
+  search(sum, 0, 0, edit key, edit answers, edit columns)
+  Audit { sum, answers, columns }
+}
+
+pub fn Audit.verdict(self) -> Verdict {
+  claim (result is :no_solution) == (every key: Key { not solves(key, @sum) })
+  claim (result is :several) == (any one: Key {
+    any other: Key { one != other and solves(one, @sum) and solves(other, @sum) }
+  })
+
+  match @answers.size {
+    0 => :no_solution
+    1 => :exactly_one
+    else => :several
+  }
+}
+
+// Adds each answer that goes on from `key`, given what's carried into `column`.
+fn search(
+  sum: Sum,
+  column: Size,
+  carry: Int,
+  edit key: Key,
+  edit answers: Set<Key>,
+  edit columns: List<Column>,
+) {
+  proved require carry >= 0 and is_filled(sum, key, column)
+  claim key == old key
+  claim every found in answers { (old answers).has(found) or solves(found, sum) }
+  claim every found in old answers { answers.has(found) }
+  claim every answer: Key {
+    if lies_ahead(answer, sum, column, carry, key) { answers.has(answer) }
+  }
+
+  if blank_letter(sum, column, key) is some(letter) {
+    for digit in 0..=9 {
+      invariant key == old key
+      invariant every found in answers { (old answers).has(found) or solves(found, sum) }
+      invariant every found in old answers { answers.has(found) }
+      invariant every answer: Key {
+        if lies_ahead(answer, sum, column, carry, key) and (answer.digits[letter] else -1) < digit {
+          answers.has(answer)
+        }
+      }
+
+      if not may_take(sum, key, letter, digit) { continue }
+      key.give(letter, digit)
+      prove every answer: Key {
+        if goes_on_from(answer, old key) and answer.digits[letter] == some(digit) {
+          goes_on_from(answer, key)
+        }
+      }
+
+      search(sum, column, carry, edit key, edit answers, edit columns)
+      key.erase(letter)
+    }
+
+    return
+  }
+
+  carry_out = add_column(sum, column, carry, key) else return
+  if column + 1 < sum.width() {
+    columns[column].note(key)
+    search(sum, column + 1, carry_out, edit key, edit answers, edit columns)
+  } else {
+    proof steps.a_full_key_goes_no_further(sum, key, column + 1)
+    if not sum.is_solved_by(key) { return }
+    columns[column].note(key)
+    answers.add(key)
+  }
+}
