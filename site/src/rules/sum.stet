@@ -38,6 +38,27 @@ pub fn Sum.width(self) -> Size {
   max(@total.letters.size, max(@upper.letters.size, @lower.letters.size))
 }
 
+pub fn Sum.words(self) -> List<Word> { [@upper, @lower, @total] }
+
+// Each letter once, in the order that the audit meets them.
+pub fn Sum.letters(self) -> List<Letter> {
+  var met = List<Letter>()
+  for column in 0..@width() {
+    for found in [@upper.letter_in(column), @lower.letter_in(column), @total.letter_in(column)] {
+      if found is some(letter) and not met.has(letter) { met.push(letter) }
+    }
+  }
+
+  met
+}
+
+// Swapping the two words above the line doesn't make a new sum.
+pub fn Sum.is_same_as(self, other: Sum) -> Bool {
+  @total == other.total
+    and ((@upper == other.upper and @lower == other.lower)
+      or (@upper == other.lower and @lower == other.upper))
+}
+
 pub fn Sum.uses(self, letter: Letter) -> Bool {
   @upper.letters.has(letter) or @lower.letters.has(letter) or @total.letters.has(letter)
 }

@@ -1,0 +1,122 @@
+// A trolley of words. Its number is the seed that it's dealt from, so it's the same for everyone.
+import random { Rng }
+import ./audit { Audit }
+import ./objection
+import ./puzzle { Puzzle }
+import ./sum { Sum }
+import ./vocabulary
+import ./word { Word }
+
+pub type TrolleyNumber = Int where 1 <= it <= 99_999
+
+const words_on_a_trolley = 9
+
+// Only about one sum in seventy is unique, so chance alone would leave many trolleys bare. This
+// many words are picked because they make another unique sum with two that are already there.
+const planted_words = 2
+
+// The most sums that are tried in the search for one unique sum.
+const usual_patience = 5000
+
+pub type Trolley {
+  pub readonly number: TrolleyNumber,
+  pub readonly words: List<Word>,
+  // The unique sums that its words make.
+  pub readonly puzzles: List<Puzzle>,
+}
+  claim @puzzles.size >= 1
+  claim every puzzle in @puzzles { is_made_from(puzzle.sum, @words) }
+
+// Whether the sum has three different words, which are all among these.
+pub fn is_made_from(sum: Sum, words: [Word]) -> Bool {
+  words.has(sum.upper) and words.has(sum.lower) and words.has(sum.total) and has_no_repeats(sum)
+}
+
+fn has_no_repeats(sum: Sum) -> Bool {
+  sum.upper != sum.lower and sum.upper != sum.total and sum.lower != sum.total
+}
+
+pub fn Trolley.deal(number: TrolleyNumber, patience: Int = usual_patience) -> Trolley {
+  claim result.number == number
+
+  var rng = random.new(number)
+  first = find_puzzle(edit rng, vocabulary.words, patience) else house_puzzle
+  var words = first.sum.words()
+  for _ in 0..planted_words {
+    if find_puzzle(edit rng, words, patience) is some(next) {
+      add_new(edit words, next.sum.words())
+    }
+  }
+
+  fill_up(edit rng, edit words)
+
+  // Sorting them hides which ones were planted together.
+  words.sort_by(it => (it.size(), it.text()))
+  Trolley { number, puzzles: all_puzzles(words, first), words }
+}
+
+// A trolley starts from this if the search for its first sum runs out of patience.
+const house_puzzle: Puzzle = house() else panic("the house puzzle has to be unique")
+
+fn house() -> Puzzle? { puzzle_from(try Sum.parse("SEND+MORE=MONEY")) }
+
+// Looks for a unique sum that has two of these words, and one from the vocabulary.
+fn find_puzzle(edit rng: Rng, words: [Word], patience: Int) -> Puzzle? {
+  claim if result is some(found) { has_no_repeats(found.sum) }
+
+  for _ in 0..patience {
+    var three = rng.sample(words, 2) + rng.sample(vocabulary.words, 1)
+    rng.shuffle(edit three)
+    sum = Sum { upper: three[0], lower: three[1], total: three[2] }
+    if is_promising(sum) and puzzle_from(sum) is some(found) { return found }
+  }
+
+  none
+}
+
+// A sum with few letters for its width is quicker to audit, and likelier to be unique.
+fn is_promising(sum: Sum) -> Bool { sum.letters().size <= min(8, sum.width() + 3) }
+
+fn puzzle_from(sum: Sum) -> Puzzle? {
+  claim if result is some(found) { found.sum == sum and has_no_repeats(sum) }
+
+  if has_no_repeats(sum) and objection.to(sum) is none { Puzzle.of(Audit.of(sum)) } else { none }
+}
+
+fn add_new(edit words: List<Word>, more: [Word]) {
+  claim every one in old words { words.has(one) }
+
+  for one in more {
+    if not words.has(one) { words.push(one) }
+  }
+}
+
+// The rest are the words that bring the fewest new letters, so most sums stay within ten.
+fn fill_up(edit rng: Rng, edit words: List<Word>) {
+  claim every one in old words { words.has(one) }
+
+  letters = Set.of(words.flat_map(it => it.letters))
+  var spare = rng.sample(vocabulary.words, 40)
+  spare.sort_by(it => Set.of(it.letters).count(letter => not letters.has(letter)))
+  for one in spare {
+    if words.size < words_on_a_trolley and not words.has(one) { words.push(one) }
+  }
+}
+
+fn all_puzzles(words: [Word], first: Puzzle) -> List<Puzzle> {
+  proved require is_made_from(first.sum, words)
+  claim result.size >= 1
+  claim every puzzle in result { is_made_from(puzzle.sum, words) }
+
+  var puzzles: List<Puzzle> = [first]
+  for at, lower in words {
+    for upper in words[at + 1..] {
+      for total in words {
+        sum = Sum { upper: copy upper, lower: copy lower, total }
+        if not sum.is_same_as(first.sum) and puzzle_from(sum) is some(found) { puzzles.push(found) }
+      }
+    }
+  }
+
+  puzzles
+}
