@@ -1,5 +1,23 @@
-import ./rules/sum
+import locale
+import router
+import site
+import ./office/office { Office }
+import ./rules/calendar
+import ./rules/trolley { TrolleyNumber }
+
+const config = site.Config { base: "./" }
+
+var todays_number = locale.local_date(Clock.now()).map(calendar.trolley_for) else 1
+
+live number = asked_number() else @todays_number
+
+fn asked_number() -> TrolleyNumber? { TrolleyNumber.of(try router.query("trolley")?.to_int()) }
 
 view Page() {
-  <main class="flow narrow"><h1>"Sums for the Cake Trolley"</h1></main>
+  <div class="page light">
+    <header class="masthead">
+      <h1><a href="?">"Sums " <small>"for the"</small> " Cake Trolley"</a></h1>
+    </header>
+    <Office key={@number} number={@number}/>
+  </div>
 }

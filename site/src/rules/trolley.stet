@@ -7,7 +7,9 @@ import ./sum { Sum }
 import ./vocabulary
 import ./word { Word }
 
-pub type TrolleyNumber = Int where 1 <= it <= 99_999
+pub const last_number = 99_999
+
+pub type TrolleyNumber = Int where 1 <= it <= last_number
 
 const words_on_a_trolley = 9
 

@@ -1,0 +1,18 @@
+// The office, where the game is played.
+import ../rules/trolley { TrolleyNumber }
+import ./sitting { sitting }
+import ./slip_view { SlipView }
+import ./trolley_view { TrolleyView }
+
+pub view Office(number: TrolleyNumber) {
+  live play = sitting(number)
+
+  <main>
+    <div class="room">
+      <div class="trolley-bay"><TrolleyView play={@play}/></div>
+      <div class="desk">
+        <div class="slip-place"><SlipView play={@play}/></div>
+      </div>
+    </div>
+  </main>
+}
