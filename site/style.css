@@ -43,7 +43,7 @@
   background: #3a1f14;
 }
 
-.masthead h1 { font-size: clamp(1.25rem, 3vw, 1.65rem); }
+.masthead h1 { margin: 0; font-size: clamp(1.25rem, 3vw, 1.65rem); }
 .masthead h1 a { color: var(--paper); text-decoration: none; }
 .masthead h1 small { color: var(--icing); font-size: 0.75em; font-style: italic; font-weight: 400; }
 

@@ -1,5 +1,5 @@
-import test_tabs { css, open_tab }
-import ./office/helpers { open_trolley_four, pick, written }
+import test_tabs { css, open_tab, wait }
+import ./office/helpers { audit, open_trolley_four, pick, written }
 
 with test_tabs
 
@@ -28,4 +28,50 @@ test "words go on the slip, lined up on the right, and come off again" {
 
   tab.click("Clear")
   expect written(tab) == ["", "", ""] and tab.is_disabled("Clear")
+}
+
+// The counts and answers in these tests come from a separate program that tries every permutation.
+test "the audit works from the units to the left, and the stamp comes last" {
+  tab = open_trolley_four()
+  pick(tab, "SEED TEN")
+  expect tab.is_disabled("Ring for an audit")
+  pick(tab, "NEST")
+  tab.click("Ring for an audit")
+  expect tab.texts(css(".count")) == ["", "", "", "", "", "64"]
+  wait(1200ms)
+  expect tab.texts(css(".count")) == ["", "", "1", "12", "238", "64"]
+  expect tab.count(css(".stamp")) == 0 and tab.count(css(".cell i")) == 0
+
+  wait(1s)
+  expect tab.texts(css(".stamp")) == ["Exactly one"]
+  expect tab.texts(css(".answer")) == ["6882 + 987 = 7869"]
+  expect tab.texts(css(".cell i")).join("") == "68829877869"
+}
+
+test "the audit stops at the column that can't balance" {
+  tab = open_trolley_four()
+  audit(tab, "NEST SEED LEASE")
+  expect tab.texts(css(".count")) == ["", "", "", "", "0", "72"]
+  expect tab.texts(css(".stamp")) == ["No solution"] and tab.count(css(".answer")) == 0
+}
+
+test "a sum with several solutions shows each in turn" {
+  tab = open_trolley_four()
+  audit(tab, "LEND SEED LATER")
+  expect tab.texts(css(".stamp")) == ["Several"]
+  expect tab.texts(css(".answer, .place")) == ["1796 + 8776 = 10572", "1 of 2"]
+  tab.click("Previous solution")
+  expect tab.texts(css(".answer, .place")) == ["1697 + 8667 = 10364", "2 of 2"]
+  tab.click("Next solution")
+  expect tab.texts(css(".place")) == ["1 of 2"]
+}
+
+test "changing the slip withdraws its audit, whether or not that has finished" {
+  tab = open_trolley_four()
+  pick(tab, "SEED TEN NEST")
+  tab.click("Ring for an audit")
+  wait(each(500ms, 5s))
+  tab.click(each("LEND", "Total: rub out NEST", "Clear"))
+  wait(5s)
+  expect tab.count(css(".stamp, .count i, .cell i, .answer")) == 0
 }

@@ -1,4 +1,4 @@
-import test_tabs { BrowserTab, css, open_tab }
+import test_tabs { BrowserTab, css, open_tab, wait }
 
 // Its words are TEN USE LEND NEST SEED LATER LATTE LEASE SETTLE.
 pub fn open_trolley_four() -> BrowserTab { open_tab("/?trolley=4") }
@@ -14,4 +14,12 @@ pub fn written(tab: BrowserTab) -> List<Text> {
     tab.texts(css(".lower .cell b")).join(""),
     tab.texts(css(".total .cell b")).join(""),
   ]
+}
+
+// Writes a fresh sum, rings, and waits for the verdict.
+pub fn audit(tab: BrowserTab, words: Str) {
+  if tab.is_enabled("Clear") { tab.click("Clear") }
+  pick(tab, words)
+  tab.click("Ring for an audit")
+  wait(3s)
 }

@@ -1,15 +1,54 @@
 // The state of play at one trolley.
+import ../rules/audit { Audit }
+import ../rules/hearing { Hearing }
 import ../rules/slip { Line, Slip }
 import ../rules/trolley { Trolley, TrolleyNumber }
 import ../rules/word { Word }
+
+const time_for_a_column = 380ms
 
 pub helper sitting(number: TrolleyNumber) {
   pub live trolley = Trolley.deal(number)
   pub var slip = Slip()
 
-  pub fn pick(picked: Word) { @slip.pick(picked) }
+  // This is always about the sum that's on the slip, since any change to the slip withdraws it.
+  pub var hearing: Hearing? = none
 
-  pub fn rub_out(line: Line) { @slip.rub_out(line) }
+  pub live can_ring = @slip.sum() is not none and @hearing is none
 
-  pub fn clear() { @slip = Slip() }
+  pub fn pick(picked: Word) {
+    withdraw()
+    @slip.pick(picked)
+  }
+
+  pub fn rub_out(line: Line) {
+    withdraw()
+    @slip.rub_out(line)
+  }
+
+  pub fn clear() {
+    withdraw()
+    @slip = Slip()
+  }
+
+  fn withdraw() {
+    ring.stop()
+    @hearing = none
+  }
+
+  pub action ring() {
+    skip if running
+
+    sum = @slip.sum() else return
+    @hearing = Hearing(Audit.of(sum))
+    loop {
+      if edit @hearing is some(current) { current.go_on() }
+      if @hearing?.is_over != false { break }
+      await sleep(time_for_a_column)
+    }
+  }
+
+  pub fn turn_answer(step: Int) {
+    if edit @hearing is some(current) { current.turn_answer(step) }
+  }
 }

@@ -18,6 +18,7 @@ header {
 }
 
 h2 {
+  margin: 0;
   font: 700 0.8rem var(--font-heading);
   letter-spacing: 0.12em;
   text-transform: uppercase;
@@ -78,6 +79,74 @@ h2 {
 
 [aria-current="true"] .prompt { color: var(--red-ink); }
 
+.cell i {
+  color: var(--blue-ink);
+  font: italic 700 1.1rem / 1 var(--font-heading);
+  font-variant-numeric: lining-nums;
+  animation: type-in 0.3s;
+}
+
+/* This highlights the column that's being audited. */
+.band {
+  --width: calc((100% - var(--margin)) / 6);
+  position: absolute;
+  inset: 0 calc(var(--width) * (var(--done) - 1)) 0 auto;
+  width: var(--width);
+  background: #ffd94a66;
+  transition: right 0.18s, background 0.18s;
+}
+
+.band.failed { background: #e0474730; }
+
+.ways {
+  position: relative;
+  display: grid;
+  grid-template-columns: var(--margin) repeat(6, minmax(0, 1fr));
+  align-items: center;
+  height: 34px;
+  color: var(--faint-ink);
+  font-size: 0.72rem;
+  line-height: 1;
+}
+
+.count { color: var(--blue-ink); font-size: 0.95rem; text-align: center; }
+.count i { display: block; animation: type-in 0.2s; }
+.count .zero { color: var(--red-ink); font-weight: 700; }
+
+footer {
+  display: flex;
+  flex-wrap: wrap;
+  justify-content: space-between;
+  align-items: center;
+  min-height: 34px;
+  border-top: 1px solid var(--ruling);
+  font-size: 0.9rem;
+}
+
+.answer { color: var(--blue-ink); font-style: italic; }
+.turner { display: flex; align-items: center; margin-left: auto; }
+
+.stamp {
+  position: absolute;
+  top: -10px;
+  right: -8px;
+  padding: 3px 12px;
+  border: 5px double;
+  border-radius: 8px;
+  background: var(--paper);
+  box-shadow: 0 2px 5px #0004;
+  font: 700 1.15rem var(--typewriter);
+  letter-spacing: 0.06em;
+  text-transform: uppercase;
+  rotate: 5deg;
+  pointer-events: none;
+  animation: stamp 0.22s cubic-bezier(0.5, 0, 1, 0.6);
+}
+
+.stamp.no_solution { color: var(--red-ink); rotate: -3deg; }
+.stamp.several { color: var(--blue-ink); }
+.stamp.exactly_one { background: #ffefb0; color: var(--green-ink); }
+
 .controls {
   display: flex;
   gap: 10px;
@@ -85,7 +154,10 @@ h2 {
 }
 
 .controls button { min-height: 46px; }
+.controls button:disabled { border-color: #fff3; background: #fff1; color: #b9cfc4; opacity: 1; }
+.ring { flex: 1; font-size: 1.1rem; font-weight: 700; }
 
+@keyframes stamp { from { opacity: 0; scale: 2.6; } }
 @keyframes type-in { from { opacity: 0; scale: 1.5; } }
 
 @media (max-width: 680px) {

@@ -1,19 +1,81 @@
 // The slip on the desk, where the sum is stacked.
 import icons { Icon }
+import ../rules/audit { Verdict }
+import ../rules/hearing { Hearing }
 import ../rules/slip { Line }
+import ../rules/sum { number }
 import ../rules/word { letter_name, longest_word }
 import ./sitting { sitting }
+
+table stamp_text(verdict: Verdict) -> Str {
+  :no_solution => "No solution"
+  :several     => "Several"
+  :exactly_one => "Exactly one"
+}
 
 pub view SlipView(play: sitting) {
   <section class="slip" aria-label="Your sum">
     <header><h2>"Application for cake"</h2><span>"Form 3b"</span></header>
     <div class="lines">
+      if play.hearing is some(hearing) and hearing.answer() is none {
+        <div
+          class="band"
+          class.failed={hearing.latest()?.ways == 0}
+          style.--done={hearing.columns_done}
+        ></div>
+      }
       for line in Line.all { <SlipLine play={play} line={line}/> }
+      <Ways play={play}/>
     </div>
+    <footer>
+      if play.hearing is some(hearing) {
+        <Answer hearing={hearing} on.turn={play.turn_answer(value)}/>
+      }
+    </footer>
+    if play.hearing?.verdict() is some(verdict) {
+      <strong class="stamp {verdict.name}">{stamp_text(verdict)}</strong>
+    }
   </section>
   <div class="controls">
+    <button class="primary ring" disabled={not play.can_ring} on.click={play.ring()}>
+      <Icon name={icons.concierge_bell}/>"Ring for an audit"
+    </button>
     <button disabled={play.slip.is_blank()} on.click={play.clear()}>"Clear"</button>
   </div>
+}
+
+view Ways(play: sitting) {
+  <div class="ways">
+    <span>"Ways left"</span>
+    for column in reverse 0..longest_word {
+      <span class="count">
+        if play.hearing?.ways_after(column) is some(ways) {
+          <i class.zero={ways == 0}>{ways.with_commas()}</i>
+        }
+      </span>
+    }
+  </div>
+}
+
+view Answer(hearing: Hearing, on.turn: Int) {
+  key = hearing.answer() else return
+  sum = hearing.audit.sum
+  count = hearing.audit.answers.size
+
+  <span class="answer">
+    "{number(sum.upper, key)} + {number(sum.lower, key)} = {number(sum.total, key)}"
+  </span>
+  if count > 1 {
+    <span class="turner">
+      <button class="ghost icon small" aria-label="Previous solution" on.click={on.turn(-1)}>
+        <Icon name={icons.chevron_left}/>
+      </button>
+      <span class="place">"{(hearing.answer_at + 1).with_commas()} of {count.with_commas()}"</span>
+      <button class="ghost icon small" aria-label="Next solution" on.click={on.turn(1)}>
+        <Icon name={icons.chevron_right}/>
+      </button>
+    </span>
+  }
 }
 
 view SlipLine(play: sitting, line: Line) {
@@ -39,7 +101,10 @@ view SlipLine(play: sitting, line: Line) {
     if @written is some(one) {
       for column in reverse 0..longest_word {
         <span class="cell">
-          if one.letter_in(column) is some(letter) { <b>{letter_name(letter)}</b> }
+          if one.letter_in(column) is some(letter) {
+            <b>{letter_name(letter)}</b>
+            if play.hearing?.answer()?.digits[letter] is some(digit) { <i>{digit}</i> }
+          }
         </span>
       }
     } else {
