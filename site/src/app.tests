@@ -1,4 +1,4 @@
-import test_tabs { css, open_tab, wait }
+import test_tabs { BrowserTab, css, open_tab, wait }
 import ./office/helpers { audit, open_trolley_four, pick, written }
 
 with test_tabs
@@ -10,9 +10,14 @@ test "a link names its trolley" {
 }
 
 test "a trolley that doesn't exist gives way to today's" {
-  todays = open_tab("/").texts(css(".word"))
-  asked = each("0", "100000", "tea", "")
-  expect todays.size == 9 and open_tab("/?trolley={asked}").texts(css(".word")) == todays
+  set_time_limit(120s)
+  tab = open_tab("/")
+  todays = tab.texts(css(".word"))
+  expect todays.size == 9
+  for asked in ["0", "100000", "tea", ""] {
+    tab.visit("/?trolley={asked}")
+    expect tab.texts(css(".word")) == todays
+  }
 }
 
 test "words go on the slip, lined up on the right, and come off again" {
@@ -74,4 +79,29 @@ test "changing the slip withdraws its audit, whether or not that has finished" {
   tab.click(each("LEND", "Total: rub out NEST", "Clear"))
   wait(5s)
   expect tab.count(css(".stamp, .count i, .cell i, .answer")) == 0
+}
+
+fn working(tab: BrowserTab) -> List<Text> {
+  List.filled_by(tab.count(css(".letter")), at => {
+    row = ".letter:nth-of-type({at + 1})"
+    tab.texts(css("{row} .name, {row} .digit:not(.out)")).join("")
+  })
+}
+
+test "the working strikes out digits as the columns rule them out" {
+  tab = open_trolley_four()
+  expect tab.is_visible("Specimen")
+  pick(tab, "LEND SEED LATER")
+  any = "0123456789"
+  expect working(tab)
+    == ["D{any}", "R{any}", "N{any}", "E{any}", "T{any}", "L123456789", "S123456789", "A{any}"]
+
+  // D + D ends in R, so R is even, and D isn't zero.
+  tab.click("Ring for an audit")
+  expect working(tab)[..3] == ["D123456789", "R02468", "N{any}"]
+
+  // The two solutions are 1796 + 8776 = 10572 and 1697 + 8667 = 10364.
+  wait(3s)
+  expect working(tab) == ["D67", "R24", "N9", "E67", "T35", "L1", "S8", "A0"]
+  expect tab.count(css(".digit circle")) == 4
 }

@@ -35,6 +35,13 @@
 
   .desk { display: contents; }
 
+  .working-place {
+    grid-area: working;
+    justify-self: center;
+    width: min(100%, 420px);
+    margin-top: 18px;
+  }
+
   .slip-place {
     grid-area: slip;
     padding: 12px;

@@ -3,6 +3,7 @@ import ../rules/trolley { TrolleyNumber }
 import ./sitting { sitting }
 import ./slip_view { SlipView }
 import ./trolley_view { TrolleyView }
+import ./working_view { WorkingView }
 
 pub view Office(number: TrolleyNumber) {
   live play = sitting(number)
@@ -12,6 +13,7 @@ pub view Office(number: TrolleyNumber) {
       <div class="trolley-bay"><TrolleyView play={@play}/></div>
       <div class="desk">
         <div class="slip-place"><SlipView play={@play}/></div>
+        <div class="working-place"><WorkingView play={@play}/></div>
       </div>
     </div>
   </main>
