@@ -1,4 +1,5 @@
 // The sheet beside the slip. It shows a specimen until there's a sum to work on.
+import ../rules/key { Digit }
 import ../rules/sum { Sum }
 import ../rules/word { letter_name }
 import ../rules/working { Row }
@@ -48,7 +49,7 @@ view LetterRow(row: Row, top: Int) {
     for digit in 0..=9 {
       <g
         class="digit"
-        class.out={not row.digits.has(digit)}
+        class.out={not row.digits.has(Digit(digit))}
         transform="translate({40 + 22 * digit} 13)"
       >
         if row.digits == [digit] { <circle r="10.5"/> }
