@@ -30,6 +30,7 @@
   overflow-x: clip;
   background: #f5ecd7;
   color: var(--ink);
+  --background: var(--paper);
 }
 
 .masthead {

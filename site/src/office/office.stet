@@ -2,6 +2,7 @@
 import ../rules/trolley { TrolleyNumber }
 import ./sitting { sitting }
 import ./slip_view { SlipView }
+import ./takings { Takings }
 import ./trolley_view { TrolleyView }
 import ./working_view { WorkingView }
 
@@ -16,5 +17,6 @@ pub view Office(number: TrolleyNumber) {
         <div class="working-place"><WorkingView play={@play}/></div>
       </div>
     </div>
+    <Takings play={@play}/>
   </main>
 }

@@ -1,14 +1,23 @@
 // The state of play at one trolley.
+import json { Json }
+import storage
 import ../rules/audit { Audit }
+import ../rules/daybook { Daybook }
 import ../rules/hearing { Hearing }
 import ../rules/slip { Line, Slip }
+import ../rules/sum { Sum }
 import ../rules/trolley { Trolley, TrolleyNumber }
 import ../rules/word { Word }
 
 const time_for_a_column = 380ms
 
+data Saved { sums: List<Text> = [] }
+Saved is Json
+
 pub helper sitting(number: TrolleyNumber) {
   pub live trolley = Trolley.deal(number)
+  live saved = storage.slot("trolley-{number}", Saved {})
+  pub live book = Daybook.read(@trolley, @saved.value.sums)
   pub var slip = Slip()
 
   // This is always about the sum that's on the slip, since any change to the slip withdraws it.
@@ -31,6 +40,13 @@ pub helper sitting(number: TrolleyNumber) {
     @slip = Slip()
   }
 
+  // Puts a sum from the day book back on the slip.
+  pub fn copy_out(sum: Sum) {
+    withdraw()
+    @slip = Slip.of(sum)
+    Window.scroll_into_view("slip")
+  }
+
   fn withdraw() {
     ring.stop()
     @hearing = none
@@ -46,6 +62,8 @@ pub helper sitting(number: TrolleyNumber) {
       if @hearing?.is_over != false { break }
       await sleep(time_for_a_column)
     }
+
+    if not @book.has(sum) { @saved.change(it => it.sums.push(sum.text())) }
   }
 
   pub fn turn_answer(step: Int) {

@@ -14,7 +14,7 @@ table stamp_text(verdict: Verdict) -> Str {
 }
 
 pub view SlipView(play: sitting) {
-  <section class="slip" aria-label="Your sum">
+  <section id="slip" class="slip" aria-label="Your sum">
     <header><h2>"Application for cake"</h2><span>"Form 3b"</span></header>
     <div class="lines">
       if play.hearing is some(hearing) and hearing.answer() is none {

@@ -6,6 +6,21 @@
   animation: roll-in 0.9s cubic-bezier(0.2, 0.8, 0.3, 1) backwards;
 }
 
+.top-shelf { display: flex; justify-content: space-evenly; }
+.stand { display: grid; width: 30%; }
+.stand > :global(svg) { grid-area: 1 / 1; width: 100%; }
+
+.prize { opacity: 0; scale: 0.7; transform-origin: bottom; }
+.cover { transition: translate 0.7s, rotate 0.7s, opacity 0.4s 0.4s; }
+.won .cover { opacity: 0; rotate: 24deg; translate: 20% -90%; }
+
+.won .prize {
+  opacity: 1;
+  scale: 1;
+  filter: drop-shadow(0 0 10px #fff3b0);
+  transition: scale 0.5s 0.2s cubic-bezier(0.3, 2, 0.6, 1);
+}
+
 h2 {
   margin: 0 -6px;
   padding: 4px;
@@ -86,6 +101,7 @@ h2 {
 @keyframes spin { from { rotate: -900deg; } }
 
 @media (max-width: 680px) {
+  .stand { width: 58px; }
   .shelf { padding: 8px 3px 9px; }
   .word { height: 44px; font-size: 1.15rem; }
   .wheels svg { width: 38px; }

@@ -1,8 +1,11 @@
 // The trolley, with its shelves of words.
+import ../art/cakes { Cloche, Slice }
+import ../rules/daybook { goal_for }
 import ./sitting { sitting }
 
 pub view TrolleyView(play: sitting) {
   <section class="trolley" aria-label="The trolley">
+    <TopShelf goal={goal_for(play.trolley)} won={play.book.slices_of(:gateau)}/>
     <h2>"Trolley No. {play.trolley.number}"</h2>
     <div class="shelves">
       for one in play.trolley.words key one.text() {
@@ -19,6 +22,17 @@ pub view TrolleyView(play: sitting) {
     </div>
     <div class="wheels"><Wheel/><Wheel/></div>
   </section>
+}
+
+view TopShelf(goal: Int, won: Int) {
+  <div class="top-shelf" role="img" aria-label="{min(won, goal)} of {goal} gateaux uncovered">
+    for at in 0..goal {
+      <div class="stand" class.won={at < won}>
+        <Slice cake={:gateau} class="prize"/>
+        <Cloche class="cover"/>
+      </div>
+    }
+  </div>
 }
 
 view Wheel() {

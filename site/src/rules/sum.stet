@@ -34,6 +34,8 @@ pub fn Sum.parse(text: Str) -> Sum? {
 
 pub fn Sum.text(self) -> Text { "{@upper.text()}+{@lower.text()}={@total.text()}" }
 
+pub fn Sum.spaced(self) -> Text { "{@upper.text()} + {@lower.text()} = {@total.text()}" }
+
 pub fn Sum.width(self) -> Size {
   max(@total.letters.size, max(@upper.letters.size, @lower.letters.size))
 }
