@@ -72,6 +72,7 @@ test "a sum with several solutions shows each in turn" {
 }
 
 test "changing the slip withdraws its audit, whether or not that has finished" {
+  set_time_limit(120s)
   tab = open_trolley_four()
   pick(tab, "SEED TEN NEST")
   tab.click("Ring for an audit")

@@ -23,3 +23,5 @@ pub fn audit(tab: BrowserTab, words: Str) {
   tab.click("Ring for an audit")
   wait(3s)
 }
+
+pub fn remark(tab: BrowserTab) -> Text { tab.texts(css(".remark")).join("") }

@@ -2,6 +2,7 @@
 import ../rules/trolley { TrolleyNumber }
 import ./sitting { sitting }
 import ./slip_view { SlipView }
+import ./staff_view { StaffView }
 import ./takings { Takings }
 import ./trolley_view { TrolleyView }
 import ./working_view { WorkingView }
@@ -12,6 +13,7 @@ pub view Office(number: TrolleyNumber) {
   <main>
     <div class="room">
       <div class="trolley-bay"><TrolleyView play={@play}/></div>
+      <StaffView play={@play}/>
       <div class="desk">
         <div class="slip-place"><SlipView play={@play}/></div>
         <div class="working-place"><WorkingView play={@play}/></div>

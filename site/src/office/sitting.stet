@@ -23,6 +23,15 @@ pub helper sitting(number: TrolleyNumber) {
   // This is always about the sum that's on the slip, since any change to the slip withdraws it.
   pub var hearing: Hearing? = none
 
+  // The day book gains the sum as its audit ends, so this remembers whether it was there before.
+  var was_in_book = false
+
+  pub live is_repeat = if @hearing?.is_over == true {
+    @was_in_book
+  } else {
+    @slip.sum() is some(sum) and @book.has(sum)
+  }
+
   pub live can_ring = @slip.sum() is not none and @hearing is none
 
   pub fn pick(picked: Word) {
@@ -63,7 +72,8 @@ pub helper sitting(number: TrolleyNumber) {
       await sleep(time_for_a_column)
     }
 
-    if not @book.has(sum) { @saved.change(it => it.sums.push(sum.text())) }
+    @was_in_book = @book.has(sum)
+    if not @was_in_book { @saved.change(it => it.sums.push(sum.text())) }
   }
 
   pub fn turn_answer(step: Int) {

@@ -1,0 +1,24 @@
+// The three accountants behind their desk, and what one of them is saying.
+import ../art/staff { Person, Portrait }
+import ./remarks
+import ./sitting { sitting }
+
+pub view StaffView(play: sitting) {
+  live remark = if play.hearing is some(hearing) {
+    remarks.on_hearing(hearing, play.is_repeat)
+  } else {
+    remarks.on_slip(play.slip, play.is_repeat)
+  }
+
+  <div class="staff">
+    <div class="bubble" role="status" aria-busy={@remark.mood == :working}>
+      <h2>{@remark.speaker.title}</h2>
+      <p class="remark">{@remark.text}</p>
+    </div>
+    for person in Person.all {
+      <div class="seat" class.speaking={person == @remark.speaker}>
+        <Portrait person={person} mood={@remark.mood}/>
+      </div>
+    }
+  </div>
+}
