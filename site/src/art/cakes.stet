@@ -75,3 +75,11 @@ pub view Cloche(...svg) {
     <path d="M0 75H100Q94 84 84 84H16Q6 84 0 75" fill="#fff" stroke="#9db7cf"/>
   </svg>
 }
+
+pub view Cherry(...svg) {
+  <svg viewBox="0 0 20 20" width="20" height="20" aria-hidden="true" ...>
+    <path d="M9 9q1-6 8-8" fill="none" stroke="#4c6b2c" stroke-width="1.6" stroke-linecap="round"/>
+    <circle cx="9" cy="13" r="6" fill="#c4163c"/>
+    <circle cx="7" cy="11" r="1.6" fill="#ffb9c5"/>
+  </svg>
+}

@@ -1,11 +1,12 @@
 // The office staff, from the chest up. They share one face, which shows their mood.
 
-pub type Mood = waiting | working | cross | doubtful | delighted
+pub type Mood = waiting | working | cross | doubtful | kindly | delighted
 
 pub table Person | title: Str                      | skin: Literal | coat: Literal {
   grudge         | "Mr Grudge, Columns"            | "#f0c3a2"     | "#3d4756"
   prim           | "Miss Prim, Duplicates"         | "#dba57c"     | "#6f4a86"
   tally          | "Mr Tally, Comptroller of Cake" | "#94603f"     | "#b9802a"
+  dot            | "Dot, the tea lady"             | "#f6cdb4"     | "#4f97ad"
 }
 
 // These are the paths of the eyebrows and of the mouth.
@@ -14,6 +15,7 @@ table expression(mood: Mood) -> (Literal, Literal) {
   :working   => ("M-22-15l13 3M22-15l-13 3", "M-3 26h8")
   :cross     => ("M-23-20l15 8M23-20l-15 8", "M-9 29q9-8 18 0")
   :doubtful  => ("M-22-14h13M23-20q-7-7-14-1", "M-8 28l16-4")
+  :kindly    => ("M-23-15q7-6 14-2M23-15q-7-6-14-2", "M-10 23q10 10 20 0")
   :delighted => ("M-23-18q7-7 14-3M23-18q-7-7-14-3", "M-11 22q11 17 22 0z")
 }
 
@@ -33,7 +35,7 @@ pub view Portrait(person: Person, mood: Mood, ...svg) {
         <Trimmings person={person}/>
       </g>
       <g class="hand">
-        <path d="M30 92 48 58" stroke="#d8443c" stroke-width="4.5" stroke-linecap="round"/>
+        if person != :dot { <path class="pencil" d="M30 92 48 58"/> }
         <ellipse cx="36" cy="83" rx="11" ry="9" fill={person.skin}/>
       </g>
     </g>
@@ -68,6 +70,14 @@ view Hair(person: Person) {
       <path d="M-34 0Q-42-46 0-46T34 0Q28-26 0-33-28-26-34 0" fill="#a49eab"/>
     }
     :tally => <path d="M-33-4Q-42-48 0-48T33-4Q30-18 24-29 0-35-24-29-30-18-33-4" fill="#2a211e"/>
+    :dot => {
+      <path class="curls" d="M-32 0Q-36-30 0-33T32 0"/>
+      <path
+        d="M-35-20Q-38-54 0-54T35-20Q0-46-35-20M0-50-20-68-22-52ZM0-50 20-68 22-52Z"
+        fill="#d84a68"
+      />
+      <path class="spots" d="M-27-34Q0-58 28-34"/>
+    }
   }
 }
 
@@ -87,6 +97,7 @@ view Trimmings(person: Person) {
     :tally => <g class="glasses" stroke="#f0cf6e">
       <circle cx="14" cy="-2" r="10"/><path d="M23 3q12 26 4 50"/>
     </g>
+    :dot => <path class="pearls" d="M-35 13v.1M35 13v.1"/>
   }
 }
 
@@ -94,6 +105,7 @@ view Neckwear(person: Person) {
   match person {
     :grudge => <path d="M0 56-14 48V64L14 48V64Z" fill="#a82a2a"/>
     :prim => <path class="pearls" d="M-17 46Q0 76 17 46"/>
+    :dot => <path d="M-30 92V66L-36 47H-26L-20 68H20L26 47H36L30 66V92Z" fill="#fffdf5"/>
     :tally => <path d="M-5 52H5L3 59 7 78 0 92-7 78-3 59Z" fill="#1f5c58"/>
   }
 }

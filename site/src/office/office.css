@@ -12,7 +12,10 @@
 
 .trolley-bay {
   grid-area: trolley;
-  align-self: end;
+  display: flex;
+  flex-direction: column;
+  justify-content: space-between;
+  gap: 12px;
 }
 
 .desk {
@@ -53,4 +56,5 @@
 
 @media (max-width: 680px) {
   .room { grid-template: "staff" "slip" "trolley" "working" / minmax(0, 1fr); }
+  .trolley-bay { flex-direction: column-reverse; margin-top: 8px; }
 }

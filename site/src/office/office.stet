@@ -1,5 +1,6 @@
 // The office, where the game is played.
 import ../rules/trolley { TrolleyNumber }
+import ./hatch { Hatch }
 import ./sitting { sitting }
 import ./slip_view { SlipView }
 import ./staff_view { StaffView }
@@ -12,7 +13,7 @@ pub view Office(number: TrolleyNumber) {
 
   <main>
     <div class="room">
-      <div class="trolley-bay"><TrolleyView play={@play}/></div>
+      <div class="trolley-bay"><Hatch play={@play}/><TrolleyView play={@play}/></div>
       <StaffView play={@play}/>
       <div class="desk">
         <div class="slip-place"><SlipView play={@play}/></div>

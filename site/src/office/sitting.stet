@@ -4,6 +4,7 @@ import storage
 import ../rules/audit { Audit }
 import ../rules/daybook { Daybook }
 import ../rules/hearing { Hearing }
+import ../rules/hints
 import ../rules/slip { Line, Slip }
 import ../rules/sum { Sum }
 import ../rules/trolley { Trolley, TrolleyNumber }
@@ -11,13 +12,15 @@ import ../rules/word { Word }
 
 const time_for_a_column = 380ms
 
-data Saved { sums: List<Text> = [] }
+data Saved { sums: List<Text> = [], whispers: List<Text> = [] }
 Saved is Json
 
 pub helper sitting(number: TrolleyNumber) {
   pub live trolley = Trolley.deal(number)
   live saved = storage.slot("trolley-{number}", Saved {})
   pub live book = Daybook.read(@trolley, @saved.value.sums)
+  pub live unfound = hints.unfound(@trolley, @book)
+  pub live whisper = hints.whisper(@unfound, @saved.value.whispers)
   pub var slip = Slip()
 
   // This is always about the sum that's on the slip, since any change to the slip withdraws it.
@@ -31,6 +34,10 @@ pub helper sitting(number: TrolleyNumber) {
   } else {
     @slip.sum() is some(sum) and @book.has(sum)
   }
+
+  pub live is_near_miss = @hearing is some(current)
+    and current.verdict() is some(:no_solution | :several)
+    and hints.is_one_word_from(current.audit.sum, @unfound)
 
   pub live can_ring = @slip.sum() is not none and @hearing is none
 
@@ -74,6 +81,11 @@ pub helper sitting(number: TrolleyNumber) {
 
     @was_in_book = @book.has(sum)
     if not @was_in_book { @saved.change(it => it.sums.push(sum.text())) }
+  }
+
+  pub fn ask_dot() {
+    text = @whisper?.sum.text() else return
+    @saved.change(it => it.whispers.push(copy text))
   }
 
   pub fn turn_answer(step: Int) {

@@ -147,6 +147,23 @@ footer {
 .stamp.several { color: var(--blue-ink); }
 .stamp.exactly_one { background: #ffefb0; color: var(--green-ink); }
 
+.slip:has(.near-miss) h2 { opacity: 0; }
+
+.near-miss {
+  position: absolute;
+  top: -4px;
+  left: -8px;
+  display: flex;
+  gap: 4px;
+  padding: 8px 14px 8px 10px;
+  background: #ffd3dc;
+  box-shadow: 0 2px 5px #0004;
+  color: #841430;
+  line-height: 1.2;
+  rotate: -3deg;
+  animation: stamp 0.22s 0.25s backwards;
+}
+
 .controls {
   display: flex;
   gap: 10px;

@@ -1,5 +1,6 @@
 // The slip on the desk, where the sum is stacked.
 import icons { Icon }
+import ../art/cakes { Cherry }
 import ../rules/audit { Verdict }
 import ../rules/hearing { Hearing }
 import ../rules/slip { Line }
@@ -35,6 +36,7 @@ pub view SlipView(play: sitting) {
     if play.hearing?.verdict() is some(verdict) {
       <strong class="stamp {verdict.name}">{stamp_text(verdict)}</strong>
     }
+    if play.is_near_miss { <strong class="near-miss"><Cherry/>"One word away"</strong> }
   </section>
   <div class="controls">
     <button class="primary ring" disabled={not play.can_ring} on.click={play.ring()}>

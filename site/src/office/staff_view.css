@@ -41,6 +41,7 @@ h2 {
 }
 
 p { margin: 0; font-size: 1.08rem; line-height: 1.3; }
+.aside { color: #9c1738; font-style: italic; }
 
 /* A phone only has room for whoever is speaking. */
 @media (max-width: 680px) {

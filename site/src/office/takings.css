@@ -27,6 +27,9 @@ h2 { margin: 0 0 8px; font-size: 1.25rem; }
 .none .pile { filter: grayscale(0.7); opacity: 0.4; }
 
 .again { color: var(--ink); font: 700 1rem var(--typewriter); white-space: nowrap; word-spacing: -0.3em; }
+.cherry { display: inline-flex; margin-left: 6px; vertical-align: middle; }
+.legend { display: flex; gap: 6px; margin: 8px 0; color: var(--faint-ink); font-size: 0.9rem; }
+.legend :global(svg) { flex: none; }
 
 @media (max-width: 980px) {
   .takings { grid-template-columns: minmax(0, 1fr); }

@@ -1,8 +1,9 @@
 // What the player has to show for this trolley: the plate, and the day book.
 import fields
 import extra/data_table
-import ../art/cakes { Slice }
+import ../art/cakes { Cherry, Slice }
 import ../rules/daybook { Cake, Entry, most_solutions_for_battenberg }
+import ../rules/hints
 import ./sitting { sitting }
 
 const rows_on_a_page = 10
@@ -76,15 +77,20 @@ view Book(play: sitting) {
       cards={false}
     >
       view cell(row, field) {
+        sum = @entries.get(row.place - 1)?.sum else return
         if field == "sum" {
-          <button class="link again" on.click={play.copy_out(@entries[row.place - 1].sum)}>
-            {row.sum}
-          </button>
+          <button class="link again" on.click={play.copy_out(sum)}>{row.sum}</button>
+          if row.solutions != 1 and hints.is_one_word_from(sum, play.unfound) {
+            <span class="cherry" role="img" aria-label="One word away"><Cherry/></span>
+          }
         } else {
           "{@table.cell_text(row, field)}"
         }
       }
     </data_table.Table>
+    <p class="legend">
+      <Cherry/>"A cherry marks a sum that’s one word away from a gateau you haven’t found."
+    </p>
     if @rows.size > rows_on_a_page { <data_table.Footer table={@table}/> }
   </section>
 }
