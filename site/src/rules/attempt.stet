@@ -1,0 +1,96 @@
+// A friend's attempt at a puzzle card.
+import ./key { Digit, Key }
+import ./puzzle { Puzzle }
+import ./steps
+import ./sum { solves }
+import ./word { Letter }
+
+pub type Attempt { pub readonly puzzle: Puzzle, pub readonly key: Key }
+  // Only the sum's own letters have digits, and no number begins with zero.
+  claim every letter: Letter { @key.digits[letter] is none or @puzzle.sum.uses(letter) }
+  claim every letter: Letter {
+    not (@key.digits[letter] == some(0) and @puzzle.sum.begins_with(letter))
+  }
+
+pub fn Attempt.new(take puzzle: Puzzle) -> Attempt { Attempt { puzzle, key: Key() } }
+
+pub fn Attempt.may_write(self, letter: Letter, digit: Digit) -> Bool {
+  @puzzle.sum.uses(letter) and not (digit == 0 and @puzzle.sum.begins_with(letter))
+}
+
+// If another letter has the digit, that letter is left blank.
+pub fn Attempt.write(edit self, letter: Letter, digit: Digit) {
+  claim if old @may_write(letter, digit) {
+    @key.digits[letter] == some(digit)
+  } else {
+    self == old self
+  }
+
+  claim every other: Letter {
+    if other != letter and old @key.digits[other] != some(digit) {
+      @key.digits[other] == old @key.digits[other]
+    }
+  }
+
+  if not @may_write(letter, digit) { return }
+  if @key.holders[digit] is some(holder) { @key.erase(holder) }
+  @key.erase(letter)
+  @key.give(letter, digit)
+}
+
+pub fn Attempt.erase(edit self, letter: Letter) { @key.erase(letter) }
+
+pub fn Attempt.is_solved(self) -> Bool {
+  claim result == solves(@key, @puzzle.sum)
+
+  @key == @puzzle.answer
+}
+
+// Puts right the first letter that's blank or wrong, working from the units, and returns it.
+pub fn Attempt.reveal_one(edit self) -> Letter? {
+  letter = try @puzzle.sum.letters().first_where(it => @key.digits[it] != @puzzle.answer.digits[it])
+  @write(letter, try @puzzle.answer.digits[letter])
+  letter
+}
+
+pub type Mark = open | balances | wrong
+
+// Marks each column, with the units first. The carry out of an open or a wrong column could be 0 or
+// 1, so the next column gets the benefit of the doubt.
+pub fn Attempt.marks(self) -> List<Mark> {
+  var marks = List<Mark>(), carries: List<u8> = [0]
+  for column in 0..@puzzle.sum.width() {
+    carried = @carries_out_of(column, carries)
+    is_open = steps.blank_letter(@puzzle.sum, column, @key) is not none
+    marks.push(if is_open { :open } else if carried.is_empty() { :wrong } else { :balances })
+    carries = if carried.is_empty() { [0, 1] } else { carried }
+  }
+
+  marks
+}
+
+fn Attempt.carries_out_of(self, column: Size, carries_in: [u8]) -> List<u8> {
+  sum = @puzzle.sum
+  if steps.blank_letter(sum, column, @key) is not none { return [] }
+  carried = carries_in.filter_map(carry => steps.add_column(sum, column, carry, @key))
+
+  // The last column has nowhere to carry to.
+  carried.filter(carry => carry == 0 or column + 1 < sum.width()).map(carry => u8(carry))
+}
+
+// The saved form has a character for each of the sum's letters: its digit, or a dash.
+pub fn Attempt.text(self) -> Text {
+  @puzzle.sum.letters().map(it => @key.digits[it].map(digit => "{digit}") else "-").join("")
+}
+
+pub fn Attempt.read(take puzzle: Puzzle, text: Str) -> Attempt {
+  letters = puzzle.sum.letters()
+  var attempt = Attempt(puzzle)
+  for at, letter in letters {
+    if text.bytes.get(at) is some(byte) and Digit.of(Int(byte) - '0') is some(digit) {
+      attempt.write(letter, digit)
+    }
+  }
+
+  attempt
+}
