@@ -26,6 +26,8 @@
 }
 
 .page {
+  display: flex;
+  flex-direction: column;
   min-height: 100dvh;
   overflow-x: clip;
   background: #f5ecd7;
@@ -47,6 +49,21 @@
 .masthead h1 { margin: 0; font-size: clamp(1.25rem, 3vw, 1.65rem); }
 .masthead h1 a { color: var(--paper); text-decoration: none; }
 .masthead h1 small { color: var(--icing); font-size: 0.75em; font-style: italic; font-weight: 400; }
+
+.tablecloth {
+  flex: 1;
+  padding: 22px var(--gutter) 36px;
+  outline: none;
+  background:
+    repeating-linear-gradient(#e8869c30 0 34px, transparent 34px 68px),
+    repeating-linear-gradient(90deg, #e8869c30 0 34px, transparent 34px 68px),
+    #fff6f2;
+}
+
+@media print {
+  .masthead { display: none; }
+  .page, .tablecloth { min-height: 0; background: none; }
+}
 
 @media (prefers-reduced-motion: reduce) {
   *, ::before, ::after { animation: none !important; transition: none !important; }

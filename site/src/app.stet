@@ -1,6 +1,8 @@
 import locale
 import router
 import site
+import widgets/toasts
+import ./cards/card_screen { CardScreen }
 import ./office/office { Office }
 import ./rules/calendar
 import ./rules/trolley { TrolleyNumber }
@@ -18,6 +20,11 @@ view Page() {
     <header class="masthead">
       <h1><a href="?">"Sums " <small>"for the"</small> " Cake Trolley"</a></h1>
     </header>
-    <Office key={@number} number={@number}/>
+    if router.query("card") is some(code) {
+      <CardScreen key={code} code={code}/>
+    } else {
+      <Office key={@number} number={@number}/>
+    }
+    <toasts.ToastList/>
   </div>
 }

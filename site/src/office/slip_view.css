@@ -124,6 +124,7 @@ footer {
 }
 
 .answer { color: var(--blue-ink); font-style: italic; }
+.to-card { display: flex; align-items: center; gap: 4px; margin-left: auto; font-weight: 700; }
 .turner { display: flex; align-items: center; margin-left: auto; }
 
 .stamp {

@@ -2,6 +2,7 @@
 import icons { Icon }
 import ../art/cakes { Cherry }
 import ../rules/audit { Verdict }
+import ../rules/card
 import ../rules/hearing { Hearing }
 import ../rules/slip { Line }
 import ../rules/sum { number }
@@ -67,7 +68,9 @@ view Answer(hearing: Hearing, on.turn: Int) {
   <span class="answer">
     "{number(sum.upper, key)} + {number(sum.lower, key)} = {number(sum.total, key)}"
   </span>
-  if count > 1 {
+  if count == 1 {
+    <a class="to-card" href="?card={card.code_for(sum)}"><Icon name={icons.mail}/>"Its puzzle card"</a>
+  } else {
     <span class="turner">
       <button class="ghost icon small" aria-label="Previous solution" on.click={on.turn(-1)}>
         <Icon name={icons.chevron_left}/>

@@ -1,0 +1,74 @@
+.stack-of-words {
+  --box: min(62px, 11.5vw);
+  width: calc(var(--columns) * (var(--box) + 4px) + 28px);
+  margin: 0 auto;
+  translate: -10px 0;
+}
+
+.letters, .marks {
+  display: flex;
+  justify-content: end;
+  align-items: center;
+  gap: 4px;
+  padding: 3px 0;
+}
+
+.added { margin-bottom: 4px; padding-bottom: 7px; border-bottom: 3px solid var(--ink); }
+.added::before { content: "+"; margin-right: auto; font: 700 1.9rem var(--typewriter); }
+
+.box {
+  display: grid;
+  grid-template-rows: 1fr 1fr;
+  place-items: center;
+  gap: 0;
+  width: var(--box);
+  height: 64px;
+  padding: 2px 0;
+  border: 2px solid #e6d9b8;
+  border-radius: 8px;
+  background: #fff;
+}
+
+.box b { font: 700 1.7rem / 1 var(--typewriter); }
+.box i { color: var(--blue-ink); font: italic 700 1.45rem / 1 var(--font-heading); }
+.box i, .digit b { font-variant-numeric: lining-nums; }
+.box[aria-pressed="true"] { border-color: #b98a1c; background: #ffeea8; }
+.solved .box { border-color: #8dc0a0; background: #e9f7ec; }
+
+.mark { display: grid; place-items: center; width: var(--box); height: 26px; font-size: 1.2rem; }
+.open { color: var(--faint-ink); }
+.balances { color: var(--green-ink); }
+.wrong { color: var(--red-ink); }
+
+.keypad { display: grid; grid-template-columns: repeat(10, 1fr); gap: 5px; }
+
+.digit {
+  display: grid;
+  grid-template-rows: 1.5rem 0.9rem;
+  place-content: center;
+  place-items: center;
+  gap: 0;
+  height: 52px;
+  padding: 0;
+  border-radius: 8px;
+  background: var(--blue-ink);
+  color: #fff;
+}
+
+.digit b { font-size: 1.3rem; }
+.digit small { color: inherit; font: 700 0.85rem var(--typewriter); }
+.digit.taken { background: #dbe4f4; color: var(--blue-ink); }
+.digit:disabled { opacity: 0.35; }
+
+@media (max-width: 560px) {
+  .keypad { grid-template-columns: repeat(5, 1fr); }
+  .box { height: 56px; }
+  .box b { font-size: 1.4rem; }
+  .digit { height: 46px; }
+}
+
+/* A printed card is for someone else to fill in, so it's blank whatever has been done here. */
+@media print {
+  .box i, .marks, .keypad { display: none; }
+  .stack-of-words .letters .box { border-color: #bbb; background: none; }
+}

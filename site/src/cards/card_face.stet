@@ -1,0 +1,56 @@
+// The face of a puzzle card: its sum, a mark under each column, and the digits to write with.
+import icons { Icon }
+import ../rules/key { Digit }
+import ../rules/word { Letter, Word, letter_name }
+import ./solving { solving }
+
+pub view StackedSum(work: solving) {
+  live sum = work.attempt.puzzle.sum
+
+  <div class="stack-of-words" class.solved={work.attempt.is_solved()} style.--columns={@sum.width()}>
+    <WordRow work={work} word={@sum.upper}/>
+    <WordRow work={work} word={@sum.lower} class="added"/>
+    <WordRow work={work} word={@sum.total}/>
+    <div class="marks">
+      for column, mark in reverse work.attempt.marks() key column {
+        <span class="mark {mark.name}" role="img" aria-label="Column {column + 1} from the right: {mark.name}">
+          match mark {
+            :open => "·"
+            :balances => <Icon name={icons.check}/>
+            :wrong => <Icon name={icons.x}/>
+          }
+        </span>
+      }
+    </div>
+  </div>
+}
+
+view WordRow(work: solving, word: Word, ...div) {
+  <div class="letters" ...>
+    for at, letter in word.letters key at { <Box work={work} letter={letter}/> }
+  </div>
+}
+
+view Box(work: solving, letter: Letter) {
+  <button class="plain box" aria-pressed={work.chosen == letter} on.click={work.choose(letter)}>
+    <b>{letter_name(letter)}</b>
+    <i>if work.attempt.key.digits[letter] is some(digit) { {digit} }</i>
+  </button>
+}
+
+pub view Keypad(work: solving) {
+  <div class="keypad" role="group" aria-label="Digit for {letter_name(work.chosen)}">
+    for digit in 0..=9 {
+      holder = work.attempt.key.holders[digit].map(letter_name)
+      <button
+        class="plain digit"
+        class.taken={holder is not none}
+        aria-label={if holder is some(name) { "{digit}, taken by {name}" } else { "{digit}" }}
+        disabled={not work.attempt.may_write(work.chosen, Digit(digit))}
+        on.click={work.write(Digit(digit))}
+      >
+        <b>{digit}</b><small>{holder else ""}</small>
+      </button>
+    }
+  </div>
+}

@@ -1,0 +1,34 @@
+.puzzle-card {
+  display: grid;
+  gap: 10px;
+  width: min(100%, 580px);
+  margin: 0 auto;
+  padding: 24px clamp(16px, 4vw, 32px) 18px;
+  border-radius: 14px;
+  background: var(--paper);
+  box-shadow: 0 6px 20px #5a1d2b55;
+  outline: 3px double var(--brass);
+  outline-offset: -10px;
+  text-align: center;
+}
+
+h2 { margin: 0; color: var(--red-ink); font-size: 1.5rem; font-style: italic; }
+p { margin: 0; line-height: 1.3; }
+.terms { color: #5e5345; font-size: 0.95rem; }
+.progress { font-weight: 700; }
+
+.tools, .sharing, .reward { display: flex; flex-wrap: wrap; justify-content: center; }
+.sharing { gap: 10px; margin-top: 18px; }
+.sharing button:not(.primary) { border: 1px solid #c9929f; background: var(--paper); }
+.reward { align-items: end; gap: 10px; animation: arrive 0.5s cubic-bezier(0.3, 1.8, 0.6, 1); }
+
+@keyframes arrive { from { opacity: 0; scale: 0.4; } }
+
+@media (max-width: 560px) {
+  .tools button { padding-inline: 6px; font-size: 0.85rem; }
+}
+
+@media print {
+  .progress, .reward, .tools, .sharing { display: none; }
+  .puzzle-card { padding-bottom: 40px; box-shadow: none; }
+}

@@ -1,0 +1,141 @@
+// The screen that a card's link opens.
+import browser
+import icons { Icon }
+import widgets/shortcuts { Command }
+import widgets/toasts
+import ../art/cakes { Slice }
+import ../art/staff { Portrait }
+import ../rules/attempt { Attempt }
+import ../rules/card { Refusal }
+import ../rules/key { Digit }
+import ../rules/puzzle { Puzzle }
+import ../rules/word { Letter, letter_name }
+import ./card_face { Keypad, StackedSum }
+import ./solving { solving }
+
+type Reading = accepted(Puzzle) | refused(Refusal)
+
+fn reading_of(code: Str) -> Reading {
+  :accepted(card.read(code) catch why { return :refused(why) })
+}
+
+pub view CardScreen(code: Str) {
+  live reading = reading_of(code)
+
+  match @reading {
+    :accepted(puzzle) => <Card puzzle={puzzle}/>
+    :refused(why) => <Forgery why={why}/>
+  }
+}
+
+type Press = letter(Letter) | digit(Digit) | erase
+
+fn commands_for(letters: [Letter]) -> List<Command<Press>> {
+  letters.map(it => command(:letter(it), letter_name(it).lower_ascii()))
+    + List.filled_by(10, it => command(:digit(Digit(it)), "{it}"))
+    + [command(:erase, "backspace"), command(:erase, "delete")]
+}
+
+fn command(id: Press, keys: Str) -> Command<Press> {
+  Command { id, label: keys, keys: shortcuts.Keys(keys) }
+}
+
+view Card(puzzle: Puzzle) {
+  live work = solving(puzzle)
+  live commands = commands_for(puzzle.sum.letters())
+  var listener = shortcuts.Listener()
+
+  fn run(press: Press) {
+    match press {
+      :letter(letter) => @work.choose(letter)
+      :digit(digit) => @work.write(digit)
+      :erase => @work.erase()
+    }
+  }
+
+  <main
+    class="tablecloth"
+    tabindex="-1"
+    autofocus
+    on.keydown={if @listener.press(event, @commands) is some(press) { run(press) }}
+  >
+    <article class="puzzle-card">
+      <h2>"A sum for a friend"</h2>
+      <p class="terms">
+        "Each letter stands for a different digit, and no number begins with zero. "
+        "The office certifies that there is exactly one solution."
+      </p>
+      <StackedSum work={@work}/>
+      <p class="progress" role="status">{progress(@work.attempt, @work.chosen)}</p>
+      if @work.attempt.is_solved() { <Reward/> } else { <Keypad work={@work}/> }
+      <div class="tools">
+        if not @work.attempt.is_solved() {
+          <button class="ghost" on.click={@work.erase()}>
+            <Icon name={icons.eraser}/>"Rub out"
+          </button>
+          <button class="ghost" on.click={@work.reveal_one()}>
+            <Icon name={icons.lightbulb}/>"Reveal a letter"
+          </button>
+        }
+        <button class="ghost" on.click={@work.start_again()}>
+          <Icon name={icons.rotate_ccw}/>"Start again"
+        </button>
+      </div>
+    </article>
+    <Sharing code={card.code_for(puzzle.sum)}/>
+  </main>
+}
+
+fn progress(attempt: Attempt, chosen: Letter) -> Text {
+  name = letter_name(chosen)
+  if attempt.is_solved() { return "It balances. The gateau is yours." }
+  if attempt.marks().has(:wrong) { return "A column with a cross doesn’t add up." }
+  if attempt.may_write(chosen, 0) { return "Choose a digit for {name}, or pick another letter." }
+  "{name} begins a word, so it can’t be zero."
+}
+
+view Reward() {
+  <div class="reward">
+    <Portrait person={:tally} mood={:delighted} width="80"/><Slice cake={:gateau} width="120"/>
+  </div>
+}
+
+view Sharing(code: Str) {
+  action copy_link() {
+    skip if running
+
+    link = "{window.origin}{window.location.pathname}?card={code}"
+    if await Clipboard.write(link) {
+      toasts.show("The link is copied. It doesn’t give the answer away.", kind: :success)
+    } else {
+      toasts.show("That couldn’t be copied, so send this page’s address instead.", kind: :error)
+    }
+  }
+
+  <div class="sharing">
+    <button class="primary" on.click={copy_link()}>
+      <Icon name={icons.link}/>"Copy a link for a friend"
+    </button>
+    <button on.click={Window.print()}><Icon name={icons.printer}/>"Print"</button>
+  </div>
+}
+
+fn complaint(why: Refusal) -> Text {
+  match why {
+    :unreadable => "We can’t make out three words on it. Perhaps the link was cut short."
+    :unknown_word(text) => "{text} has never been on any trolley of ours."
+    :no_solution => "We have audited it, and it has no solution at all."
+    :several(count) =>
+      "We have audited it, and it has {count.with_commas()} solutions. A card has one."
+  }
+}
+
+view Forgery(why: Refusal) {
+  <main class="tablecloth">
+    <article class="puzzle-card">
+      <div class="reward"><Portrait person={:grudge} mood={:cross} width="110"/></div>
+      <h2>"This office did not issue that card"</h2>
+      <p class="terms">{complaint(why)}</p>
+    </article>
+  </main>
+}

@@ -1,0 +1,76 @@
+import test_tabs { BrowserTab, css, open_tab }
+import ../office/helpers { audit, open_trolley_four }
+
+with test_tabs
+
+fn open_money() -> BrowserTab { open_tab("/?card=SEND-MORE-MONEY") }
+
+// Each letter on the card, followed by its digit if it has one.
+fn boxes(tab: BrowserTab) -> Text { tab.texts(css(".box")).join("").replace(" ", "") }
+
+fn type_keys(tab: BrowserTab, keys: Str) {
+  for key in keys.chars { tab.press("{key}") }
+}
+
+test "a unique sum becomes a card, which a friend opens blank" {
+  tab = open_trolley_four()
+  audit(tab, "LEND SEED LATER")
+  expect not tab.is_visible("Its puzzle card")
+  audit(tab, "SEED TEN NEST")
+  tab.click("Its puzzle card")
+  tab.click("Reveal a letter")
+  expect boxes(tab) == "SEED2TENNEST"
+  tab.click("Copy a link for a friend")
+  expect (tab.copied() else "").ends_with("/?card=SEED-TEN-NEST")
+  expect boxes(open_tab(tab.address(), browser: "friend")) == "SEEDTENNEST"
+}
+
+test "a digit fills every box of its letter, and is taken from any other letter" {
+  tab = open_money()
+  tab.click(css(".added .box:last-child"))
+  tab.click("5")
+  expect boxes(tab) == "SE5NDMORE5MONE5Y"
+  tab.click(css(".box", text: "Y"))
+  tab.click("5, taken by E")
+  expect boxes(tab) == "SENDMOREMONEY5"
+  tab.click("Rub out")
+  expect boxes(tab) == "SENDMOREMONEY"
+}
+
+test "zero can't begin a number, by the keypad or by the keyboard" {
+  tab = open_money()
+  expect tab.is_enabled("0")
+  type_keys(tab, "m10")
+  expect tab.is_disabled("0") and boxes(tab) == "SENDM1OREM1ONEY"
+  tab.press("backspace")
+  expect boxes(tab) == "SENDMOREMONEY"
+}
+
+test "columns are marked, work is kept, and the answer earns the gateau" {
+  tab = open_money()
+  type_keys(tab, "d7e5y3")
+  expect tab.attribute(css(".mark:last-child"), "aria-label") == "Column 1 from the right: wrong"
+  tab.reload()
+  type_keys(tab, "y2n6r8o0s9")
+  expect tab.count(css(".mark.balances")) == 3 and tab.count(css(".reward")) == 0
+  type_keys(tab, "m1")
+  expect tab.is_visible("It balances. The gateau is yours.") and tab.count(css(".reward")) == 1
+
+  type_keys(tab, "3")
+  expect boxes(tab) == "S9E5N6D7M1O0R8E5M1O0N6E5Y2"
+  tab.click("Start again")
+  expect boxes(tab) == "SENDMOREMONEY"
+}
+
+test "a card can be worked on when the browser won't save" {
+  tab = open_money()
+  tab.set_storage_full(true)
+  type_keys(tab, "d7y2")
+  expect boxes(tab) == "SEND7MOREMONEY2"
+}
+
+test "a link to a sum that isn't unique is refused" {
+  tab = open_tab("/?card=TEN-USE-LEND")
+  expect tab.is_visible("We have audited it, and it has 26 solutions. A card has one.")
+  expect tab.count(css(".box")) == 0
+}

@@ -1,0 +1,40 @@
+// The state of someone's work on one puzzle card.
+import storage
+import ../rules/attempt { Attempt }
+import ../rules/card
+import ../rules/key { Digit }
+import ../rules/puzzle { Puzzle }
+import ../rules/word { Letter }
+
+pub helper solving(puzzle: Puzzle) {
+  live saved = storage.slot("card-{card.code_for(puzzle.sum)}", Text(""))
+  pub live attempt = Attempt.read(puzzle, @saved.value)
+  pub var chosen: Letter = puzzle.sum.letters()[0]
+
+  pub fn choose(letter: Letter) { @chosen = letter }
+
+  pub fn write(digit: Digit) {
+    var next = copy @attempt
+    next.write(@chosen, digit)
+    save(next)
+  }
+
+  pub fn erase() {
+    var next = copy @attempt
+    next.erase(@chosen)
+    save(next)
+  }
+
+  pub fn reveal_one() {
+    var next = copy @attempt
+    @chosen = next.reveal_one() else return
+    save(next)
+  }
+
+  pub fn start_again() { @saved.set("") }
+
+  // A solved card is left alone, so that a stray key can't spoil it.
+  fn save(next: Attempt) {
+    if not @attempt.is_solved() { @saved.set(next.text()) }
+  }
+}
