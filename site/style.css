@@ -46,9 +46,27 @@
   background: #3a1f14;
 }
 
-.masthead h1 { margin: 0; font-size: clamp(1.25rem, 3vw, 1.65rem); }
-.masthead h1 a { color: var(--paper); text-decoration: none; }
+.masthead h1 { margin: 0; color: var(--paper); font-size: clamp(1.25rem, 3vw, 1.65rem); }
 .masthead h1 small { color: var(--icing); font-size: 0.75em; font-style: italic; font-weight: 400; }
+
+.masthead nav { display: flex; gap: 0 clamp(14px, 2.4vw, 26px); }
+
+.masthead nav > * {
+  width: auto;
+  min-height: 0;
+  padding: 4px 0;
+  border-bottom: 2px solid transparent;
+  border-radius: 0;
+  color: #f3e2c0;
+  font: inherit;
+  text-decoration: none;
+  white-space: nowrap;
+}
+
+.masthead nav > :is(:hover, [aria-current]) { border-color: var(--icing); background: none; color: #fff; }
+.masthead :focus-visible, .controls :focus-visible { outline-color: #fff; }
+
+dialog { background: var(--paper); color: var(--ink); }
 
 .tablecloth {
   flex: 1;

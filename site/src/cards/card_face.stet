@@ -7,13 +7,21 @@ import ./solving { solving }
 pub view StackedSum(work: solving) {
   live sum = work.attempt.puzzle.sum
 
-  <div class="stack-of-words" class.solved={work.attempt.is_solved()} style.--columns={@sum.width()}>
+  <div
+    class="stack-of-words"
+    class.solved={work.attempt.is_solved()}
+    style.--columns={@sum.width()}
+  >
     <WordRow work={work} word={@sum.upper}/>
     <WordRow work={work} word={@sum.lower} class="added"/>
     <WordRow work={work} word={@sum.total}/>
     <div class="marks">
       for column, mark in reverse work.attempt.marks() key column {
-        <span class="mark {mark.name}" role="img" aria-label="Column {column + 1} from the right: {mark.name}">
+        <span
+          class="mark {mark.name}"
+          role="img"
+          aria-label="Column {column + 1} from the right: {mark.name}"
+        >
           match mark {
             :open => "·"
             :balances => <Icon name={icons.check}/>
@@ -34,7 +42,9 @@ view WordRow(work: solving, word: Word, ...div) {
 view Box(work: solving, letter: Letter) {
   <button class="plain box" aria-pressed={work.chosen == letter} on.click={work.choose(letter)}>
     <b>{letter_name(letter)}</b>
-    <i>if work.attempt.key.digits[letter] is some(digit) { {digit} }</i>
+    <i>
+      if work.attempt.key.digits[letter] is some(digit) { {digit} }
+    </i>
   </button>
 }
 

@@ -1,6 +1,7 @@
 // The state of play at one trolley.
 import json { Json }
 import storage
+import ../cards/collection
 import ../rules/audit { Audit }
 import ../rules/daybook { Daybook }
 import ../rules/hearing { Hearing }
@@ -81,6 +82,7 @@ pub helper sitting(number: TrolleyNumber) {
 
     @was_in_book = @book.has(sum)
     if not @was_in_book { @saved.change(it => it.sums.push(sum.text())) }
+    if @hearing?.verdict() == :exactly_one { collection.add(sum) }
   }
 
   pub fn ask_dot() {

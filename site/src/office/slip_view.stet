@@ -69,7 +69,9 @@ view Answer(hearing: Hearing, on.turn: Int) {
     "{number(sum.upper, key)} + {number(sum.lower, key)} = {number(sum.total, key)}"
   </span>
   if count == 1 {
-    <a class="to-card" href="?card={card.code_for(sum)}"><Icon name={icons.mail}/>"Its puzzle card"</a>
+    <a class="to-card" href="?card={card.code_for(sum)}">
+      <Icon name={icons.mail}/>"Its puzzle card"
+    </a>
   } else {
     <span class="turner">
       <button class="ghost icon small" aria-label="Previous solution" on.click={on.turn(-1)}>

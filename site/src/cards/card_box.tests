@@ -1,0 +1,31 @@
+import test_tabs { css, open_tab }
+import ../office/helpers { audit, open_trolley_four }
+
+with test_tabs
+
+test "each unique sum is filed once, and the way back leads to the same trolley" {
+  tab = open_trolley_four()
+  for words in ["SEED TEN NEST", "TEN USE LEND", "TEN SEED NEST", "NEST USE LATER"] {
+    audit(tab, words)
+  }
+
+  tab.click("Card box (2)")
+  expect tab.texts(css(".filed span")) == ["NEST", "USE", "LATER", "SEED", "TEN", "NEST"]
+  tab.click("NEST + USE = LATER")
+  expect tab.address() == "/?card=NEST-USE-LATER"
+  tab.click("The office")
+  expect tab.is_visible("Trolley No. 4")
+}
+
+test "an empty box offers the specimen" {
+  tab = open_tab("/?box")
+  tab.click("try the specimen card")
+  expect tab.count(css(".box")) == 13
+}
+
+test "a saved card that isn't unique is left out" {
+  tab = open_tab("/?box")
+  tab.store(:local, "cards", `["TEN-USE-LEND", "SEND-MORE-MONEY", "crumbs"]`)
+  tab.reload()
+  expect tab.texts(css(".filed span")) == ["SEND", "MORE", "MONEY"]
+}

@@ -1,0 +1,43 @@
+import test_tabs { css, wait }
+import ./office/helpers { audit, open_trolley_four, pick, written }
+
+with test_tabs
+
+test "another trolley starts clean, and the first keeps its cake" {
+  set_time_limit(120s)
+  tab = open_trolley_four()
+  audit(tab, "SEED TEN NEST")
+
+  // This audit is still going on when the trolley is changed, and pays out to its own trolley.
+  tab.click("Clear")
+  pick(tab, "NEST USE LATER")
+  tab.click("Ring for an audit")
+  tab.click("Trolleys")
+  tab.type("Or any number from 1 to 99,999", "7")
+  tab.click("Wheel it in")
+  wait(5s)
+  expect tab.is_visible("Trolley No. 7") and tab.count(css("dialog")) == 0
+  expect written(tab) == ["", "", ""] and tab.is_visible("Gateau × 0")
+  expect tab.count(css(".stand")) == 2
+
+  tab.back()
+  expect tab.is_visible("Trolley No. 4") and tab.is_visible("Gateau × 2")
+}
+
+test "a number that's out of range can't be sent for" {
+  tab = open_trolley_four()
+  tab.click("Trolleys")
+  for text in ["0", "100000", "cake"] {
+    tab.type("Or any number from 1 to 99,999", text)
+    expect tab.is_disabled("Wheel it in")
+  }
+}
+
+test "the rules open and close without disturbing the slip" {
+  tab = open_trolley_four()
+  pick(tab, "SEED")
+  tab.click("Rules")
+  expect tab.is_visible("Office rules")
+  tab.click("Understood")
+  expect not tab.is_visible("Office rules") and written(tab) == ["SEED", "", ""]
+}
