@@ -1,15 +1,15 @@
 // The screen that a card's link opens.
-import browser
 import icons { Icon }
 import widgets/shortcuts { Command }
-import widgets/toasts
 import ../art/cakes { Slice }
+import ../art/sprinkles { Sprinkles }
 import ../art/staff { Portrait }
 import ../rules/attempt { Attempt }
 import ../rules/card { Refusal }
 import ../rules/key { Digit }
 import ../rules/puzzle { Puzzle }
 import ../rules/word { Letter, letter_name }
+import ../sharing
 import ./card_face { Keypad, StackedSum }
 import ./solving { solving }
 
@@ -95,21 +95,16 @@ fn progress(attempt: Attempt, chosen: Letter) -> Text {
 }
 
 view Reward() {
+  <Sprinkles/>
   <div class="reward">
     <Portrait person={:tally} mood={:delighted} width="80"/><Slice cake={:gateau} width="120"/>
   </div>
 }
 
 view Sharing(code: Str) {
-  action copy_link() {
-    skip if running
-
-    link = "{window.origin}{window.location.pathname}?card={code}"
-    if await Clipboard.write(link) {
-      toasts.show("The link is copied. It doesn’t give the answer away.", kind: :success)
-    } else {
-      toasts.show("That couldn’t be copied, so send this page’s address instead.", kind: :error)
-    }
+  fn copy_link() {
+    thanks = "The link is copied. It doesn’t give the answer away."
+    sharing.copy_out(sharing.link("?card={code}"), thanks)
   }
 
   <div class="sharing">

@@ -26,6 +26,9 @@ pub view Hatch(play: sitting) {
           if @words_given == 0 { "Ask Dot for a hint" } else { "Ask for another word" }
         </button>
       }
+      if play.is_cleared {
+        <button class="small" on.click={play.show_receipt(true)}>"Receipt"</button>
+      }
     </div>
   </section>
 }

@@ -1,4 +1,4 @@
-import test_tabs { BrowserTab, css }
+import test_tabs { BrowserTab, css, wait }
 import ./helpers { audit, open_trolley_four }
 
 with test_tabs
@@ -28,6 +28,8 @@ test "Dot keeps count to the last gateau" {
   audit(tab, "SEED TEN NEST")
   expect dot_says(tab).starts_with("That’s 1 down and 2 to go.")
   for words in ["NEST USE LATER", "NEST LEND LATER"] { audit(tab, words) }
+  wait(2s)
+  tab.click("Stay here")
   expect dot_says(tab).starts_with("Top shelf cleared! I’ve 2 more")
   for words in ["SEED LEND LATTE", "SEED NEST LATER"] { audit(tab, words) }
   expect dot_says(tab).starts_with("That’s every last gateau")

@@ -1,6 +1,8 @@
 // The office, where the game is played.
+import ../art/sprinkles { Sprinkles }
 import ../rules/trolley { TrolleyNumber }
 import ./hatch { Hatch }
+import ./receipt { Receipt }
 import ./sitting { sitting }
 import ./slip_view { SlipView }
 import ./staff_view { StaffView }
@@ -21,5 +23,7 @@ pub view Office(number: TrolleyNumber) {
       </div>
     </div>
     <Takings play={@play}/>
+    if @play.hearing?.verdict() == :exactly_one and not @play.is_repeat { <Sprinkles/> }
+    if @play.is_receipt_open { <Receipt play={@play}/> }
   </main>
 }

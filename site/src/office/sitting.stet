@@ -3,7 +3,7 @@ import json { Json }
 import storage
 import ../cards/collection
 import ../rules/audit { Audit }
-import ../rules/daybook { Daybook }
+import ../rules/daybook { Daybook, goal_for }
 import ../rules/hearing { Hearing }
 import ../rules/hints
 import ../rules/slip { Line, Slip }
@@ -12,6 +12,7 @@ import ../rules/trolley { Trolley, TrolleyNumber }
 import ../rules/word { Word }
 
 const time_for_a_column = 380ms
+const time_to_admire_the_gateau = 2s
 
 data Saved { sums: List<Text> = [], whispers: List<Text> = [] }
 Saved is Json
@@ -22,6 +23,9 @@ pub helper sitting(number: TrolleyNumber) {
   pub live book = Daybook.read(@trolley, @saved.value.sums)
   pub live unfound = hints.unfound(@trolley, @book)
   pub live whisper = hints.whisper(@unfound, @saved.value.whispers)
+  pub live hints_taken = @saved.value.whispers.size
+  pub live is_cleared = @book.slices_of(:gateau) >= goal_for(@trolley)
+  pub var is_receipt_open = false
   pub var slip = Slip()
 
   // This is always about the sum that's on the slip, since any change to the slip withdraws it.
@@ -80,10 +84,21 @@ pub helper sitting(number: TrolleyNumber) {
       await sleep(time_for_a_column)
     }
 
+    was_cleared = @is_cleared
+    enter_in_book(sum)
+    if @is_cleared and not was_cleared {
+      await sleep(time_to_admire_the_gateau)
+      @is_receipt_open = true
+    }
+  }
+
+  fn enter_in_book(sum: Sum) {
     @was_in_book = @book.has(sum)
     if not @was_in_book { @saved.change(it => it.sums.push(sum.text())) }
     if @hearing?.verdict() == :exactly_one { collection.add(sum) }
   }
+
+  pub fn show_receipt(is_open: Bool) { @is_receipt_open = is_open }
 
   pub fn ask_dot() {
     text = @whisper?.sum.text() else return
