@@ -49,6 +49,10 @@
 .masthead h1 { margin: 0; color: var(--paper); font-size: clamp(1.25rem, 3vw, 1.65rem); }
 .masthead h1 small { color: var(--icing); font-size: 0.75em; font-style: italic; font-weight: 400; }
 
+@media (max-width: 720px) {
+  .masthead { justify-content: center; padding-block: 5px 2px; font-size: 0.9rem; }
+}
+
 .masthead nav { display: flex; gap: 0 clamp(14px, 2.4vw, 26px); }
 
 .masthead nav > * {

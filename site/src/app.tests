@@ -106,3 +106,33 @@ test "the working strikes out digits as the columns rule them out" {
   expect working(tab) == ["D67", "R24", "N9", "E67", "T35", "L1", "S8", "A0"]
   expect tab.count(css(".digit circle")) == 4
 }
+
+test "the office and a card fit a small phone, even with the longest words" {
+  set_time_limit(120s)
+  tab = open_tab("/?trolley=6")
+  tab.resize(340, 700)
+  audit(tab, "CELLAR FEAST ERASER")
+  expect not tab.overflows_horizontally(css("html"))
+  for target in [".slip", ".shelves", ".bubble", ".book table"] { expect fits(tab, target, 340.0) }
+  tab.click("Its puzzle card")
+  for target in [".stack-of-words", ".keypad"] { expect fits(tab, target, 340.0) }
+}
+
+// The page clips what overflows it, so each part has to be measured by itself.
+fn fits(tab: BrowserTab, target: Str, width: F64) -> Bool {
+  box = tab.bounding_box(css(target))
+  box.x >= 0.0 and box.x + box.width <= width
+}
+
+test "the game goes on when the browser won't save" {
+  tab = open_trolley_four()
+  tab.set_storage_full(true)
+  audit(tab, "SEED TEN NEST")
+  audit(tab, "NEST USE LATER")
+  expect tab.is_visible("Gateau × 2") and tab.is_visible("Card box (2)")
+}
+
+test "clicking about at random breaks nothing" {
+  set_time_limit(180s)
+  open_tab(each("/?trolley=4", "/?card=SEND-MORE-MONEY")).run_random_steps(80)
+}

@@ -1,5 +1,5 @@
 // The screen that lists the player's cards.
-import ../art/cakes { Cherry }
+import ../art/cakes { Slice }
 import ../rules/card
 import ./collection
 
@@ -19,7 +19,7 @@ pub view CardBox() {
         sum = puzzle.sum
         <li>
           <a class="filed" href="?card={card.code_for(sum)}" aria-label={sum.spaced()}>
-            <Cherry/>
+            <Slice cake={:gateau} width="40"/>
             <span>{sum.upper.text()}</span>
             <span class="added">{sum.lower.text()}</span>
             <span>{sum.total.text()}</span>

@@ -61,6 +61,7 @@
 .digit:disabled { opacity: 0.35; }
 
 @media (max-width: 560px) {
+  .stack-of-words { --box: min(56px, 11vw); translate: none; }
   .keypad { grid-template-columns: repeat(5, 1fr); }
   .box { height: 56px; }
   .box b { font-size: 1.4rem; }

@@ -29,6 +29,6 @@ p { margin: 0; line-height: 1.3; }
 }
 
 @media print {
-  .progress, .reward, .tools, .sharing { display: none; }
+  .progress, .reward, .tools, .sharing, a { display: none; }
   .puzzle-card { padding-bottom: 40px; box-shadow: none; }
 }

@@ -99,6 +99,7 @@ view Reward() {
   <div class="reward">
     <Portrait person={:tally} mood={:delighted} width="80"/><Slice cake={:gateau} width="120"/>
   </div>
+  <p><a href="?">"Now find a sum to send back"</a></p>
 }
 
 view Sharing(code: Str) {
@@ -131,6 +132,7 @@ view Forgery(why: Refusal) {
       <div class="reward"><Portrait person={:grudge} mood={:cross} width="110"/></div>
       <h2>"This office did not issue that card"</h2>
       <p class="terms">{complaint(why)}</p>
+      <p><a href="?">"Make a proper one at the office"</a></p>
     </article>
   </main>
 }

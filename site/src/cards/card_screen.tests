@@ -73,4 +73,6 @@ test "a link to a sum that isn't unique is refused" {
   tab = open_tab("/?card=TEN-USE-LEND")
   expect tab.is_visible("We have audited it, and it has 26 solutions. A card has one.")
   expect tab.count(css(".box")) == 0
+  tab.click("Make a proper one at the office")
+  expect tab.count(css(".word")) == 9
 }

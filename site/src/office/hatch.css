@@ -30,6 +30,6 @@ p { margin: 0; font-size: 0.95rem; line-height: 1.25; }
 button { margin: 8px 4px 0 0; background: #f8d3dc; }
 .whisper { margin-top: 4px; font: 700 1rem var(--typewriter); word-spacing: -0.35em; }
 
-@media (max-width: 680px) {
+@media (max-width: 720px) {
   .window { flex-basis: 88px; }
 }

@@ -30,31 +30,26 @@
   box-shadow: inset 0 0 0 2px #d6b25c66, 0 10px 0 #41200f, 0 16px 14px #0004;
 }
 
-@media (max-width: 980px) {
-  .room {
-    grid-template: "staff staff" "trolley slip" "working working" / minmax(0, 1fr) minmax(0, 1fr);
-    column-gap: 20px;
-  }
+.working-place { display: grid; }
 
+@media (max-width: 1160px) {
+  .room { grid-template: "staff staff" "trolley desk" / minmax(0, 1fr) minmax(0, 1.15fr); }
+  .trolley-bay { align-self: start; }
+  .desk { grid-template-columns: minmax(0, 1fr); padding: 14px; }
+}
+
+/* On a phone the words come straight after the slip, so that both are in view at once. */
+@media (max-width: 720px) {
+  .room { grid-template: "staff" "slip" "trolley" "working" / minmax(0, 1fr); padding-top: 4px; }
+  .trolley-bay { flex-direction: column-reverse; margin-top: 8px; }
   .desk { display: contents; }
-
-  .working-place {
-    grid-area: working;
-    justify-self: center;
-    width: min(100%, 420px);
-    margin-top: 18px;
-  }
+  .working-place { grid-area: working; margin-top: 18px; }
 
   .slip-place {
     grid-area: slip;
-    padding: 12px;
-    border: 6px solid var(--mahogany);
+    padding: 8px;
+    border: 4px solid var(--mahogany);
     border-radius: 10px;
     background: var(--baize);
   }
-}
-
-@media (max-width: 680px) {
-  .room { grid-template: "staff" "slip" "trolley" "working" / minmax(0, 1fr); }
-  .trolley-bay { flex-direction: column-reverse; margin-top: 8px; }
 }

@@ -30,7 +30,7 @@ pub fn on_slip(slip: Slip, is_repeat: Bool) -> Remark {
 
 fn prompt(slip: Slip) -> Text {
   if slip.is_blank() {
-    return "Cake is released only against a sum made of words. Pick two from the trolley, then a third for their total."
+    return "We release cake for sums that balance when letters become digits. Pick two words from the trolley, then a total."
   }
 
   match slip.pencil {

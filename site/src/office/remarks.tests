@@ -5,7 +5,7 @@ with test_tabs
 
 test "the accountants talk the player through a sum" {
   tab = open_trolley_four()
-  expect remark(tab).starts_with("Cake is released only against a sum made of words.")
+  expect remark(tab).starts_with("We release cake for sums that balance")
   pick(tab, "SEED TEN")
   expect remark(tab).starts_with("And the total?")
   pick(tab, "USE")

@@ -178,9 +178,14 @@ footer {
 @keyframes stamp { from { opacity: 0; scale: 2.6; } }
 @keyframes type-in { from { opacity: 0; scale: 1.5; } }
 
-@media (max-width: 680px) {
-  .slip { --margin: 44px; padding: 6px 10px; }
-  .line { height: 50px; }
-  .cell b { font-size: 1.6rem; }
-  .controls { margin-top: 10px; }
+@media (max-width: 720px) {
+  .slip { --margin: 44px; padding: 6px 10px 0; }
+  .line { height: 46px; }
+  .cell b { font-size: 1.5rem; }
+  .cell i { font-size: 1rem; }
+  .ways { height: 28px; }
+  .count, footer { font-size: 0.8rem; }
+  .stamp, .near-miss { font-size: 0.9rem; }
+  .controls { margin-top: 8px; }
+  .controls button { min-height: 42px; }
 }

@@ -44,8 +44,8 @@ p { margin: 0; font-size: 1.08rem; line-height: 1.3; }
 .aside { color: #9c1738; font-style: italic; }
 
 /* A phone only has room for whoever is speaking. */
-@media (max-width: 680px) {
-  .staff { min-height: 128px; padding-right: 4px; }
+@media (max-width: 720px) {
+  .staff { min-height: 116px; padding-right: 4px; }
   .seat { display: none; }
   .speaking { display: block; flex-basis: 78px; }
   .speaking::before { display: none; }

@@ -35,6 +35,8 @@ h2 { margin: 0 0 8px; font-size: 1.25rem; }
   .takings { grid-template-columns: minmax(0, 1fr); }
 }
 
-@media (max-width: 680px) {
-  .again { font-size: 0.85rem; }
+@media (max-width: 720px) {
+  .again { font-size: 0.8rem; }
+  .book :global(:is(th, td)) { padding-inline: 4px; font-size: 0.8rem; }
+  .book :global(:is(th, td):nth-child(4)) { display: none; }
 }

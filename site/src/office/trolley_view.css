@@ -91,7 +91,8 @@ h2 {
 .wheels {
   display: flex;
   justify-content: space-between;
-  padding: 0 14px;
+  padding: 0 14px 8px;
+  background: radial-gradient(closest-side, #0005, #0002 70%, #0000) bottom / 100% 22px no-repeat;
 }
 
 .wheels svg { width: 54px; }
@@ -100,7 +101,7 @@ h2 {
 @keyframes roll-in { from { translate: -130% 0; } }
 @keyframes spin { from { rotate: -900deg; } }
 
-@media (max-width: 680px) {
+@media (max-width: 720px) {
   .stand { width: 58px; }
   .shelf { padding: 8px 3px 9px; }
   .word { height: 44px; font-size: 1.15rem; }

@@ -2,7 +2,6 @@
   display: flex;
   flex-direction: column;
   gap: 6px;
-  height: 100%;
   padding: 12px 16px;
   background: #fbf0bf;
   box-shadow: 0 3px 8px #0006;
