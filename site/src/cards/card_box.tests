@@ -25,7 +25,7 @@ test "an empty box offers the specimen" {
 
 test "a saved card that isn't unique is left out" {
   tab = open_tab("/?box")
-  tab.store(:local, "cards", `["TEN-USE-LEND", "SEND-MORE-MONEY", "crumbs"]`)
+  tab.store(:local, "cards", `{"codes": ["TEN-USE-LEND", "SEND-MORE-MONEY", "crumbs"]}`)
   tab.reload()
   expect tab.texts(css(".filed span")) == ["SEND", "MORE", "MONEY"]
 }

@@ -35,9 +35,12 @@ pub fn Entry.of(audit: Audit) -> Entry {
 }
 
 pub type Daybook { pub readonly entries: List<Entry> }
-  // No sum is paid for twice.
+  // No sum is paid for twice, even with the two words above the line swapped.
   claim every later in 0..@entries.size {
-    every earlier in 0..later { not @entries[earlier].sum.is_same_as(@entries[later].sum) }
+    every earlier in 0..later {
+      spec (one, other) = (@entries[earlier].sum, @entries[later].sum)
+      one != other and (one.lower, one.upper, one.total) != (other.upper, other.lower, other.total)
+    }
   }
 
 // Only the sums are saved. Each is audited afresh, so no verdict is taken on trust.

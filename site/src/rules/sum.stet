@@ -85,11 +85,7 @@ pub fn number(spelled: Word, key: Key) -> Int {
   claim result == value(spelled.letters, key)
 
   var so_far = 0
-  for at, letter in spelled.letters {
-    invariant so_far == value(spelled.letters[..at], key)
-
-    so_far = 10 * so_far + (key.digits[letter] else 0)
-  }
+  for letter in spelled.letters { so_far = 10 * so_far + (key.digits[letter] else 0) }
 
   so_far
 }

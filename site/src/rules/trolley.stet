@@ -27,7 +27,16 @@ pub type Trolley {
   pub readonly puzzles: List<Puzzle>,
 }
   claim @puzzles.size >= 1
-  claim every puzzle in @puzzles { is_made_from(puzzle.sum, @words) }
+  // The player can stack each of them, since it has three different words from the trolley.
+  claim every puzzle in @puzzles {
+    spec (upper, lower, total) = (puzzle.sum.upper, puzzle.sum.lower, puzzle.sum.total)
+    @words.has(upper)
+      and @words.has(lower)
+      and @words.has(total)
+      and upper != lower
+      and upper != total
+      and lower != total
+  }
 
 // Whether the sum has three different words, which are all among these.
 pub fn is_made_from(sum: Sum, words: [Word]) -> Bool {
