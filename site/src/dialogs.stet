@@ -55,7 +55,8 @@ pub view Rules(on.close) {
       <li>"Too many solutions? Try longer words that share more of their letters."</li>
       <li>"None at all? See which column failed, and change a word that reaches it."</li>
       <li>
-        "A cherry means that two of your words are right. Pick a line to rub it out, and try another."
+        "A cherry means that two of your words are right. "
+        "Pick a line to rub it out, and try another."
       </li>
     </ul>
     <footer><button class="primary" on.click={on.close()}>"Understood"</button></footer>

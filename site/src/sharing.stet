@@ -5,12 +5,13 @@ import widgets/toasts
 // The whole address of this page, with a query string of our own.
 pub fn link(query: Str) -> Text { "{window.origin}{window.location.pathname}{query}" }
 
-pub action copy_out(text: Text, thanks: Text) {
+pub action to_clipboard(text: Text, thanks: Text) {
   skip if running
 
   if await Clipboard.write(text) {
     toasts.show(thanks, kind: :success)
   } else {
-    toasts.show("The browser wouldn’t copy this, so here it is: {text}", kind: :error, duration: 0s)
+    apology = "The browser wouldn’t copy this, so here it is: {text}"
+    toasts.show(apology, kind: :error, duration: 0s)
   }
 }

@@ -105,7 +105,7 @@ view Reward() {
 view Sharing(code: Str) {
   fn copy_link() {
     thanks = "The link is copied. It doesn’t give the answer away."
-    sharing.copy_out(sharing.link("?card={code}"), thanks)
+    sharing.to_clipboard(sharing.link("?card={code}"), thanks)
   }
 
   <div class="sharing">

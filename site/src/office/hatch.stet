@@ -47,5 +47,6 @@ fn gossip(total: Int, left: Int, goal: Int) -> Text {
     return "That’s {found} down and {goal - found} to go. Keep it up, love."
   }
 
-  "These words make {total.with_noun("sum", "sums")} with just one solution, love. Find {goal} to clear my top shelf."
+  sums = total.with_noun("sum", "sums")
+  "These words make {sums} with just one solution, love. Find {goal} to clear my top shelf."
 }

@@ -33,7 +33,9 @@ pub view Receipt(play: sitting) {
     </dl>
     <footer>
       <button class="ghost" on.click={play.show_receipt(false)}>"Stay here"</button>
-      <button on.click={sharing.copy_out(boast(), "Your result is copied.")}>"Copy result"</button>
+      <button on.click={sharing.to_clipboard(boast(), "Your result is copied.")}>
+        "Copy result"
+      </button>
       <a class="button primary" href="?trolley={@number % last_number + 1}">"Next trolley"</a>
     </footer>
   </Dialog>

@@ -30,7 +30,8 @@ pub fn on_slip(slip: Slip, is_repeat: Bool) -> Remark {
 
 fn prompt(slip: Slip) -> Text {
   if slip.is_blank() {
-    return "We release cake for sums that balance when letters become digits. Pick two words from the trolley, then a total."
+    return "We release cake for sums that balance when letters become digits. "
+      + "Pick two words from the trolley, then a total."
   }
 
   match slip.pencil {
@@ -51,13 +52,14 @@ fn complaint(fault: Objection) -> Text {
 }
 
 pub fn on_hearing(hearing: Hearing, is_repeat: Bool) -> Remark {
+  solutions = hearing.audit.answers.size.with_commas()
   match hearing.verdict() {
     none => Remark { speaker: :grudge, mood: :working, text: progress(hearing) }
     some(:no_solution) => Remark { speaker: :grudge, mood: :cross, text: refusal(hearing) }
     some(:several) => Remark {
       speaker: :prim,
       mood: :doubtful,
-      text: "It balances, but in {hearing.audit.answers.size.with_commas()} different ways. {payment(hearing.audit, is_repeat)}",
+      text: "It balances, but in {solutions} different ways. {payment(hearing.audit, is_repeat)}",
     }
     some(:exactly_one) => Remark {
       speaker: :tally,
