@@ -136,3 +136,20 @@ test "clicking about at random breaks nothing" {
   set_time_limit(180s)
   open_tab(each("/?trolley=4", "/?card=SEND-MORE-MONEY")).run_random_steps(80)
 }
+
+test "the solutions turn the way that the arrows point, and wrap round" {
+  tab = open_trolley_four()
+  audit(tab, "TEN USE LEND")
+  tab.click("Previous solution")
+  expect tab.texts(css(".place")) == ["26 of 26"]
+  for _ in 0..2 { tab.click("Next solution") }
+  expect tab.texts(css(".place")) == ["2 of 26"]
+}
+
+test "the red band lies over the column that failed" {
+  set_time_limit(120s)
+  tab = open_trolley_four()
+  audit(tab, "SEED USE NEST")
+  (band, zero) = (tab.bounding_box(css(".band.failed")), tab.bounding_box(css(".zero")))
+  expect (band.x - zero.x).abs() < 1.0 and (band.width - zero.width).abs() < 1.0
+}

@@ -1,4 +1,4 @@
-import test_tabs { css, wait }
+import test_tabs { css, open_tab, wait }
 import ./office/helpers { audit, open_trolley_four, pick, written }
 
 with test_tabs
@@ -40,4 +40,13 @@ test "the rules open and close without disturbing the slip" {
   expect tab.is_visible("Office rules")
   tab.click("Understood")
   expect not tab.is_visible("Office rules") and written(tab) == ["SEED", "", ""]
+}
+
+test "today's trolley is the one that the page opens with" {
+  set_time_limit(120s)
+  todays = open_tab("/").texts(css(".trolley h2"))
+  tab = open_trolley_four()
+  tab.click("Trolleys")
+  tab.click(css("dialog .row button:last-child"))
+  expect tab.texts(css(".trolley h2")) == todays and todays != ["Trolley No. 4"]
 }
