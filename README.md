@@ -51,8 +51,9 @@ Printing and the animations have no tests.
   screen, the audit finishes and pays as usual.
 - No verdict is saved or put in a link. Sums are audited again when they're read, and a card whose
   sum isn't unique, or has a word from outside the vocabulary, is refused.
-- A trolley is dealt by searching, which takes about 0.2 seconds on a desktop, and about a second for
-  the slowest of the first 1,500. Any change to the vocabulary or the dealer changes every trolley.
+- A trolley is dealt by searching, which takes about 0.2 seconds on a desktop. The slowest of the first
+  1,500 does about five times that work. Any change to the vocabulary or the dealer changes
+  every trolley.
 
 ## The code
 
