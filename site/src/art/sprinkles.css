@@ -15,3 +15,5 @@ i:nth-child(4n + 2) { background: #59b8e6; animation-duration: 1.7s; }
 i:nth-child(4n + 3) { background: #fff; }
 
 @keyframes fall { to { rotate: var(--turn); translate: 0 110vh; } }
+
+@media print { .shower { display: none; } }

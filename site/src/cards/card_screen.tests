@@ -76,3 +76,32 @@ test "a link to a sum that isn't unique is refused" {
   tab.click("Make a proper one at the office")
   expect tab.count(css(".word")) == 9
 }
+
+fn has_a_digit(tab: BrowserTab) -> Bool {
+  tab.texts(css("body")).join("").bytes.any(byte => byte.is_digit())
+}
+
+test "a printed card is blank, whether it's wrong, half done or solved" {
+  set_time_limit(120s)
+  tab = open_money()
+  (keys, written) = each(
+    ("d7e5y3", "SE5ND7MORE5MONE5Y3"),
+    ("d7e5y2", "SE5ND7MORE5MONE5Y2"),
+    ("d7e5y2n6r8o0s9m1", "S9E5N6D7M1O0R8E5M1O0N6E5Y2"),
+  )
+  type_keys(tab, keys)
+  expect boxes(tab) == written and has_a_digit(tab) and tab.is_visible(css(".mark"))
+
+  tab.set_printing(true)
+  expect boxes(tab) == "SENDMOREMONEY" and not has_a_digit(tab)
+  expect tab.has_text(css(".terms"), "no number begins with zero")
+
+  // These would give digits away too, or else they're of no use on paper.
+  for part in [".mark", ".digit", ".progress", ".reward", ".shower", ".tools", ".sharing", "nav"] {
+    expect not tab.is_visible(css(part))
+  }
+
+  // Printing hides the work, and doesn't rub it out.
+  tab.set_printing(false)
+  expect boxes(tab) == written
+}
