@@ -1,4 +1,4 @@
-import test_tabs { BrowserTab, css, open_tab, wait }
+import test_tabs { BrowserTab, css, open_blank_tab, open_tab, wait }
 import ./office/helpers { audit, open_trolley_four, pick, written }
 
 with test_tabs
@@ -18,6 +18,41 @@ test "a trolley that doesn't exist gives way to today's" {
     tab.visit("/?trolley={asked}")
     expect tab.texts(css(".word")) == todays
   }
+}
+
+// The rules' tests run as native code, so this is what checks the deal in the page's JavaScript.
+test "the page deals the first and last trolleys as it always did" {
+  set_time_limit(120s)
+  (number, words) = each(
+    (1, "ERA COAT NEAT NOON SEAT SORT ERASE PAPER ERASER"),
+    (99_999, "ACT SEA TEA EASE CHAIR ERASE STATE TASTE TREAT"),
+  )
+  expect open_tab("/?trolley={number}").texts(css(".word")).join(" ") == words
+}
+
+test "the day's trolley goes by the player's own date" {
+  set_time_limit(120s)
+
+  // It's just after 09:00 UTC on the first of March, which is the sixtieth day of play.
+  (zone, number) = each(("UTC", 60), ("Pacific/Honolulu", 59))
+  tab = open_blank_tab()
+  tab.set_time_zone(zone)
+  tab.visit("/")
+  expect tab.is_visible("Trolley No. {number}")
+}
+
+test "what was saved on an earlier visit is still there" {
+  tab = open_blank_tab()
+  book = `{"sums": ["TEN+SEED=NEST", "TEN+USE=LEND"], "whispers": ["NEST+USE=LATER"]}`
+  tab.store(:local, "trolley-4", book)
+  tab.store(:local, "cards", `{"codes": ["TEN-SEED-NEST"]}`)
+  tab.store(:local, "card-TEN-SEED-NEST", `"7-98-"`)
+  tab.visit("/?trolley=4")
+  expect tab.texts(css(".helpings b")) == ["Gateau × 1", "Battenberg × 0", "Seed cake × 1"]
+  expect tab.texts(css(".whisper")) == ["? + ? = LATER"]
+  tab.click("Card box (1)")
+  tab.click("TEN + SEED = NEST")
+  expect tab.texts(css(".box")).join("").replace(" ", "") == "T9E8N7SE8E8DN7E8ST9"
 }
 
 test "words go on the slip, lined up on the right, and come off again" {

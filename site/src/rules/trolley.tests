@@ -1,3 +1,5 @@
+import codec
+import sha256
 import ./helpers { sum_of }
 
 // This audits every arrangement of three words, with none of the dealer's shortcuts.
@@ -33,6 +35,29 @@ test "a trolley has nine different words from the vocabulary" {
 test "a number always deals the same trolley, since links and saved games rely on that" {
   expect Trolley.deal(4).words.map(it => it.text()).join(" ")
     == "TEN USE LEND NEST SEED LATER LATTE LEASE SETTLE"
+}
+
+// Each line has a number, its words, and its unique sums in the order that Dot hints at them. These
+// are what players have been dealt. If they no longer match, mend the dealer and not the file.
+const dealt: [u8] = embed "golden/trolleys.txt"
+
+test "a hundred trolleys from first to last are dealt as they always were" {
+  set_time_limit(120s)
+  lines = dealt.utf8_lossy().lines().map(line => "{line}")
+  expect lines.size == 100
+  line = lines[each(0..100)]
+  trolley = Trolley.deal(TrolleyNumber(line.cut(':').0.to_int() else panic("no number")))
+  words = trolley.words.map(it => it.text()).join(" ")
+  sums = trolley.puzzles.map(it => it.sum.text()).join(" ")
+  expect "{trolley.number}: {words} | {sums}" == line
+}
+
+// Changing one word might spare all of those hundred, and still change thousands of others.
+test "the vocabulary has the words that it always had, in the same order" {
+  listing = vocabulary.words.map(it => it.text()).join(" ")
+  expect vocabulary.words.size == 403
+  expect codec.hex(sha256.sha256(listing))
+    == "c7bc4bec844019269629f18724c84a5f424799fbaba286372c9dca0fa35c7a54"
 }
 
 test "a dealer who finds nothing falls back on the house puzzle" {
