@@ -44,14 +44,32 @@ pub fn Sum.words(self) -> List<Word> { [@upper, @lower, @total] }
 
 // Each letter once, in the order that the audit meets them.
 pub fn Sum.letters(self) -> List<Letter> {
+  claim result.all_distinct(letter => letter)
+  claim every letter: Letter { result.has(letter) == @uses(letter) }
+
   var met = List<Letter>()
   for column in 0..@width() {
-    for found in [@upper.letter_in(column), @lower.letter_in(column), @total.letter_in(column)] {
-      if found is some(letter) and not met.has(letter) { met.push(letter) }
-    }
+    invariant met.all_distinct(letter => letter) and every letter in met { @uses(letter) }
+    invariant ends_among(@upper.letters, column, met)
+    invariant ends_among(@lower.letters, column, met)
+    invariant ends_among(@total.letters, column, met)
+
+    meet(edit met, @upper.letter_in(column))
+    meet(edit met, @lower.letter_in(column))
+    meet(edit met, @total.letter_in(column))
   }
 
   met
+}
+
+fn meet(edit met: List<Letter>, found: Letter?) {
+  if found is some(letter) and not met.has(letter) { met.push(letter) }
+}
+
+spec fn ends_among(letters: [Letter], count: Int, met: [Letter]) -> Bool {
+  every at in 0..letters.size {
+    if at >= letters.size - count { met.has(letters[at]) }
+  }
 }
 
 // Swapping the two words above the line doesn't make a new sum.
