@@ -25,6 +25,23 @@ pub spec fn solves(key: Key, sum: Sum) -> Bool {
     and value(upper, key) + value(lower, key) == value(total, key)
 }
 
+pub spec fn is_unique(sum: Sum) -> Bool {
+  any answer: Key {
+    every key: Key { solves(key, sum) == (key == answer) }
+  }
+}
+
+// Whether these are one sum, with the two words above the line in either order.
+pub spec fn are_alike(one: Sum, other: Sum) -> Bool {
+  one == other or (one.lower, one.upper, one.total) == (other.upper, other.lower, other.total)
+}
+
+pub proof fn alike_sums_have_the_same_answers(one: Sum, other: Sum) {
+  require are_alike(one, other)
+  claim every key: Key { solves(key, one) == solves(key, other) }
+  claim is_unique(one) == is_unique(other)
+}
+
 // Reads a sum that's written like "SEND+MORE=MONEY".
 pub fn Sum.parse(text: Str) -> Sum? {
   (upper, some(rest)) = text.cut('+') else return none
@@ -74,6 +91,8 @@ spec fn ends_among(letters: [Letter], count: Int, met: [Letter]) -> Bool {
 
 // Swapping the two words above the line doesn't make a new sum.
 pub fn Sum.is_same_as(self, other: Sum) -> Bool {
+  claim result == are_alike(self, other)
+
   @total == other.total
     and ((@upper == other.upper and @lower == other.lower)
       or (@upper == other.lower and @lower == other.upper))

@@ -3,7 +3,7 @@ import random { Rng }
 import ./audit { Audit }
 import ./objection
 import ./puzzle { Puzzle }
-import ./sum { Sum }
+import ./sum { Sum, alike_sums_have_the_same_answers, are_alike, is_unique }
 import ./vocabulary
 import ./word { Word }
 
@@ -27,19 +27,39 @@ pub type Trolley {
   pub readonly puzzles: List<Puzzle>,
 }
   claim @puzzles.size >= 1
-  // The player can stack each of them, since it has three different words from the trolley.
-  claim every puzzle in @puzzles {
-    spec (upper, lower, total) = (puzzle.sum.upper, puzzle.sum.lower, puzzle.sum.total)
-    @words.has(upper)
-      and @words.has(lower)
-      and @words.has(total)
-      and upper != lower
-      and upper != total
-      and lower != total
+  claim every puzzle in @puzzles { can_be_stacked(puzzle.sum, @words) }
+  // None is left out, and none is listed twice.
+  claim every sum: Sum {
+    if can_be_stacked(sum, @words) { is_covered(sum, @puzzles) }
   }
+  claim lists_each_once(@puzzles)
+  claim @words.all_distinct(it => it)
+
+// The player can stack a sum if it has three different words from the trolley.
+pub spec fn can_be_stacked(sum: Sum, words: [Word]) -> Bool {
+  words.has(sum.upper)
+    and words.has(sum.lower)
+    and words.has(sum.total)
+    and sum.upper != sum.lower
+    and sum.upper != sum.total
+    and sum.lower != sum.total
+}
+
+// If the sum is unique, it's among the puzzles, with one or other of its first two words on top.
+pub spec fn is_covered(sum: Sum, puzzles: [Puzzle]) -> Bool {
+  not is_unique(sum) or any puzzle in puzzles { are_alike(puzzle.sum, sum) }
+}
+
+pub spec fn lists_each_once(puzzles: [Puzzle]) -> Bool {
+  every later in 0..puzzles.size {
+    every earlier in 0..later { not are_alike(puzzles[earlier].sum, puzzles[later].sum) }
+  }
+}
 
 // Whether the sum has three different words, which are all among these.
 pub fn is_made_from(sum: Sum, words: [Word]) -> Bool {
+  claim result == can_be_stacked(sum, words)
+
   words.has(sum.upper) and words.has(sum.lower) and words.has(sum.total) and has_no_repeats(sum)
 }
 
@@ -89,12 +109,15 @@ fn find_puzzle(edit rng: Rng, words: [Word], patience: Int) -> Puzzle? {
 fn is_promising(sum: Sum) -> Bool { sum.letters().size <= min(8, sum.width() + 3) }
 
 fn puzzle_from(sum: Sum) -> Puzzle? {
-  claim if result is some(found) { found.sum == sum and has_no_repeats(sum) }
+  claim if result is some(found) { found.sum == sum }
+  claim (result is not none) == (has_no_repeats(sum) and is_unique(sum))
 
   if has_no_repeats(sum) and objection.to(sum) is none { Puzzle.of(Audit.of(sum)) } else { none }
 }
 
 fn add_new(edit words: List<Word>, more: [Word]) {
+  proved require words.all_distinct(it => it)
+  claim words.all_distinct(it => it)
   claim every one in old words { words.has(one) }
 
   for one in more {
@@ -104,6 +127,8 @@ fn add_new(edit words: List<Word>, more: [Word]) {
 
 // The rest are the words that bring the fewest new letters, so most sums stay within ten.
 fn fill_up(edit rng: Rng, edit words: List<Word>) {
+  proved require words.all_distinct(it => it)
+  claim words.all_distinct(it => it)
   claim every one in old words { words.has(one) }
 
   letters = Set.of(words.flat_map(it => it.letters))
@@ -115,19 +140,59 @@ fn fill_up(edit rng: Rng, edit words: List<Word>) {
 }
 
 fn all_puzzles(words: [Word], first: Puzzle) -> List<Puzzle> {
-  proved require is_made_from(first.sum, words)
-  claim result.size >= 1
-  claim every puzzle in result { is_made_from(puzzle.sum, words) }
+  proved require words.all_distinct(it => it) and can_be_stacked(first.sum, words)
+  claim result.size >= 1 and lists_each_once(result)
+  claim every puzzle in result { can_be_stacked(puzzle.sum, words) }
+  claim every sum: Sum {
+    if can_be_stacked(sum, words) { is_covered(sum, result) }
+  } by {
+    // Only one order of the first two words is audited.
+    alike_sums_have_the_same_answers(sum, Sum { ..sum, upper: sum.lower, lower: sum.upper })
+  }
 
   var puzzles: List<Puzzle> = [first]
-  for at, lower in words {
-    for upper in words[at + 1..] {
-      for total in words {
-        sum = Sum { upper: copy upper, lower: copy lower, total }
+  for lower in 0..words.size {
+    invariant is_listed_up_to(puzzles, first, words, lower, 0, 0)
+
+    for upper in lower + 1..words.size {
+      invariant is_listed_up_to(puzzles, first, words, lower, upper, 0)
+
+      for total in 0..words.size {
+        invariant is_listed_up_to(puzzles, first, words, lower, upper, total)
+
+        sum = Sum { upper: words[upper], lower: words[lower], total: words[total] }
         if not sum.is_same_as(first.sum) and puzzle_from(sum) is some(found) { puzzles.push(found) }
       }
     }
   }
 
   puzzles
+}
+
+// The puzzles are the first, and then just the other unique sums that come before these positions.
+spec fn is_listed_up_to(
+  puzzles: [Puzzle],
+  first: Puzzle,
+  words: [Word],
+  lower: Int,
+  upper: Int,
+  total: Int,
+) -> Bool {
+  puzzles.size >= 1
+    and puzzles[0].sum == first.sum
+    and lists_each_once(puzzles)
+    and (every puzzle in puzzles { can_be_stacked(puzzle.sum, words) })
+    and (every at in 1..puzzles.size { comes_before(puzzles[at].sum, words, lower, upper, total) })
+    and every sum: Sum {
+      if can_be_stacked(sum, words) and comes_before(sum, words, lower, upper, total) {
+        is_covered(sum, puzzles)
+      }
+    }
+}
+
+spec fn comes_before(sum: Sum, words: [Word], lower: Int, upper: Int, total: Int) -> Bool {
+  spec its_lower = words.find(sum.lower) else 0
+  spec its_upper = words.find(sum.upper) else 0
+  spec its_total = words.find(sum.total) else 0
+  its_lower < its_upper and (its_lower, its_upper, its_total) < (lower, upper, total)
 }
