@@ -4,7 +4,7 @@ import ./audit { Audit }
 import ./objection
 import ./puzzle { Puzzle }
 import ./sum { Sum, alike_sums_have_the_same_answers, are_alike, is_unique }
-import ./vocabulary
+import ./vocabulary { are_recognised }
 import ./word { Word }
 
 pub const last_number = 99_999
@@ -33,7 +33,8 @@ pub type Trolley {
     if can_be_stacked(sum, @words) { is_covered(sum, @puzzles) }
   }
   claim lists_each_once(@puzzles)
-  claim @words.all_distinct(it => it)
+  claim @words.size == 9 and @words.all_distinct(it => it)
+  claim are_recognised(@words)
 
 // The player can stack a sum if it has three different words from the trolley.
 pub spec fn can_be_stacked(sum: Sum, words: [Word]) -> Bool {
@@ -73,7 +74,9 @@ pub fn Trolley.deal(number: TrolleyNumber, patience: Int = usual_patience) -> Tr
   var rng = random.new(number)
   first = find_puzzle(edit rng, vocabulary.words, patience) else house_puzzle
   var words = first.sum.words()
-  for _ in 0..planted_words {
+  for planted in 0..planted_words {
+    invariant words.size <= 3 + 3 * planted and are_recognised(words)
+
     if find_puzzle(edit rng, words, patience) is some(next) {
       add_new(edit words, next.sum.words())
     }
@@ -87,13 +90,17 @@ pub fn Trolley.deal(number: TrolleyNumber, patience: Int = usual_patience) -> Tr
 }
 
 // A trolley starts from this if the search for its first sum runs out of patience.
-const house_puzzle: Puzzle = house() else panic("the house puzzle has to be unique")
+const house_puzzle: Puzzle = house() else panic("the house puzzle has to be a fair one")
 
-fn house() -> Puzzle? { puzzle_from(try Sum.parse("SEND+MORE=MONEY")) }
+fn house() -> Puzzle? {
+  sum = try Sum.parse("SEND+MORE=MONEY")
+  if is_made_from(sum, vocabulary.words) { puzzle_from(sum) } else { none }
+}
 
 // Looks for a unique sum that has two of these words, and one from the vocabulary.
 fn find_puzzle(edit rng: Rng, words: [Word], patience: Int) -> Puzzle? {
-  claim if result is some(found) { has_no_repeats(found.sum) }
+  proved require are_recognised(words)
+  claim if result is some(found) { can_be_stacked(found.sum, vocabulary.words) }
 
   for _ in 0..patience {
     var three = rng.sample(words, 2) + rng.sample(vocabulary.words, 1)
@@ -119,6 +126,8 @@ fn add_new(edit words: List<Word>, more: [Word]) {
   proved require words.all_distinct(it => it)
   claim words.all_distinct(it => it)
   claim every one in old words { words.has(one) }
+  claim every one in words { (old words).has(one) or more.has(one) }
+  claim words.size <= old words.size + more.size
 
   for one in more {
     if not words.has(one) { words.push(one) }
@@ -127,8 +136,9 @@ fn add_new(edit words: List<Word>, more: [Word]) {
 
 // The rest are the words that bring the fewest new letters, so most sums stay within ten.
 fn fill_up(edit rng: Rng, edit words: List<Word>) {
-  proved require words.all_distinct(it => it)
-  claim words.all_distinct(it => it)
+  proved require words.size <= words_on_a_trolley and words.all_distinct(it => it)
+  proved require are_recognised(words)
+  claim words.size == words_on_a_trolley and words.all_distinct(it => it) and are_recognised(words)
   claim every one in old words { words.has(one) }
 
   letters = Set.of(words.flat_map(it => it.letters))
@@ -136,6 +146,13 @@ fn fill_up(edit rng: Rng, edit words: List<Word>) {
   spare.sort_by(it => Set.of(it.letters).count(letter => not letters.has(letter)))
   for one in spare {
     if words.size < words_on_a_trolley and not words.has(one) { words.push(one) }
+  }
+
+  // Forty different words can't all be on a trolley that still has room.
+  proof vocabulary.has_plenty_of_different_words()
+  prove spare.all_distinct(it => it)
+  prove if words.size < words_on_a_trolley { spare.size <= words.size } by {
+    pigeonhole(spare, it => it, words)
   }
 }
 

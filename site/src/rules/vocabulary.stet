@@ -37,3 +37,24 @@ const listing = """
 
 pub const words: List<Word> =
   listing.words().list().map(text => { Word.parse(text) else panic("{text} can't be a word") })
+
+pub spec fn are_recognised(some_words: [Word]) -> Bool {
+  every one in some_words { words.has(one) }
+}
+
+// The build works this out, since the list is too long for a proof to read.
+const is_plentiful: Bool = has_forty_and_no_repeats(words)
+
+fn has_forty_and_no_repeats(listed: [Word]) -> Bool {
+  claim if result { listed.size >= 40 and listed.all_distinct(it => it) }
+
+  for at, one in listed {
+    if listed[..at].has(one) { return false }
+  }
+
+  listed.size >= 40
+}
+
+pub proof fn has_plenty_of_different_words() {
+  claim is_plentiful and words.size >= 40 and words.all_distinct(it => it)
+}
