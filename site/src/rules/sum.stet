@@ -1,6 +1,6 @@
 // A sum of words, and what it means for a key to solve one.
 import ./key { Digit, Key }
-import ./word { Letter, Word }
+import ./word { Letter, Word, in_capitals }
 
 pub data Sum { upper: Word, lower: Word, total: Word }
 
@@ -42,14 +42,27 @@ pub proof fn alike_sums_have_the_same_answers(one: Sum, other: Sum) {
   claim is_unique(one) == is_unique(other)
 }
 
-// Reads a sum that's written like "SEND+MORE=MONEY".
+// A sum is saved like "SEND+MORE=MONEY".
+pub spec fn written(sum: Sum) -> [u8] {
+  in_capitals(sum.upper) + "+" + in_capitals(sum.lower) + "=" + in_capitals(sum.total)
+}
+
 pub fn Sum.parse(text: Str) -> Sum? {
+  claim if result is some(sum) { text == written(sum) }
+  claim every sum: Sum {
+    if text == written(sum) { result == some(sum) }
+  }
+
   (upper, some(rest)) = text.cut('+') else return none
   (lower, some(total)) = rest.cut('=') else return none
   Sum { upper: try Word.parse(upper), lower: try Word.parse(lower), total: try Word.parse(total) }
 }
 
-pub fn Sum.text(self) -> Text { "{@upper.text()}+{@lower.text()}={@total.text()}" }
+pub fn Sum.text(self) -> Text {
+  claim result == written(self)
+
+  "{@upper.text()}+{@lower.text()}={@total.text()}"
+}
 
 pub fn Sum.spaced(self) -> Text { "{@upper.text()} + {@lower.text()} = {@total.text()}" }
 
