@@ -31,6 +31,13 @@ pub spec fn is_unique(sum: Sum) -> Bool {
   }
 }
 
+// Whether the sum has just this many solutions.
+pub spec fn has_solutions(sum: Sum, count: Int) -> Bool {
+  any answers: Set<Key> {
+    answers.size == count and every key: Key { answers.has(key) == solves(key, sum) }
+  }
+}
+
 // Whether these are one sum, with the two words above the line in either order.
 pub spec fn are_alike(one: Sum, other: Sum) -> Bool {
   one == other or (one.lower, one.upper, one.total) == (other.upper, other.lower, other.total)
@@ -40,6 +47,20 @@ pub proof fn alike_sums_have_the_same_answers(one: Sum, other: Sum) {
   require are_alike(one, other)
   claim every key: Key { solves(key, one) == solves(key, other) }
   claim is_unique(one) == is_unique(other)
+}
+
+pub proof fn alike_sums_have_the_same_count(
+  one: Sum,
+  its_count: Int,
+  other: Sum,
+  other_count: Int,
+) {
+  require are_alike(one, other)
+    and has_solutions(one, its_count)
+    and has_solutions(other, other_count)
+  claim its_count == other_count
+
+  alike_sums_have_the_same_answers(one, other)
 }
 
 // A sum is saved like "SEND+MORE=MONEY".
