@@ -136,6 +136,17 @@ pub fn Sum.uses(self, letter: Letter) -> Bool {
   @upper.letters.has(letter) or @lower.letters.has(letter) or @total.letters.has(letter)
 }
 
+// Whether the letter is in one of the first `count` columns from the right.
+pub spec fn Sum.meets(self, letter: Letter, count: Int) -> Bool {
+  ends_have(@upper.letters, count, letter)
+    or ends_have(@lower.letters, count, letter)
+    or ends_have(@total.letters, count, letter)
+}
+
+spec fn ends_have(letters: [Letter], count: Int, letter: Letter) -> Bool {
+  any at in 0..letters.size { at >= letters.size - count and letters[at] == letter }
+}
+
 pub fn Sum.begins_with(self, letter: Letter) -> Bool {
   letter == @upper.letters[0] or letter == @lower.letters[0] or letter == @total.letters[0]
 }
