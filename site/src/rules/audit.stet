@@ -68,6 +68,7 @@ pub type Audit {
 
 pub fn Audit.of(sum: Sum) -> Audit {
   claim result.sum == sum
+  claim terminates
 
   var key = Key(), answers = Set<Key>(), columns = List.filled(sum.width(), Column {})
   search(sum, 0, 0, edit key, edit answers, edit columns)
@@ -99,6 +100,8 @@ fn search(
   proved require carry >= 0 and is_filled(sum, key, column)
   proved require column < columns.size and columns.size == sum.width()
   proved require every found in answers { not goes_on_from(found, key) }
+  decreases (sum.width() - column, key.holders.count(holder => holder is none))
+  claim terminates
   claim key == old key
   claim adds_only_answers(sum, key, old answers, answers)
   claim notes_each_one(sum, column, old answers, answers, old columns, columns)

@@ -70,6 +70,7 @@ fn has_no_repeats(sum: Sum) -> Bool {
 
 pub fn Trolley.deal(number: TrolleyNumber, patience: Int = usual_patience) -> Trolley {
   claim result.number == number
+  claim terminates
 
   var rng = random.new(number)
   first = find_puzzle(edit rng, vocabulary.words, patience) else house_puzzle
