@@ -23,7 +23,7 @@ pub view Office(number: TrolleyNumber) {
       </div>
     </div>
     <Takings play={@play}/>
-    if @play.hearing?.verdict() == :exactly_one and not @play.is_repeat { <Sprinkles/> }
+    if @play.desk.hearing?.verdict() == :exactly_one and not @play.is_repeat { <Sprinkles/> }
     if @play.is_receipt_open { <Receipt play={@play}/> }
   </main>
 }

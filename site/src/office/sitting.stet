@@ -2,9 +2,8 @@
 import json { Json }
 import storage
 import ../cards/collection
-import ../rules/audit { Audit }
 import ../rules/daybook { Daybook, goal_for }
-import ../rules/hearing { Hearing }
+import ../rules/desk { Desk }
 import ../rules/hints
 import ../rules/slip { Line, Slip }
 import ../rules/sum { Sum }
@@ -26,76 +25,68 @@ pub helper sitting(number: TrolleyNumber) {
   pub live hints_taken = @saved.value.whispers.size
   pub live is_cleared = @book.slices_of(:gateau) >= goal_for(@trolley)
   pub var is_receipt_open = false
-  pub var slip = Slip()
-
-  // This is always about the sum that's on the slip, since any change to the slip withdraws it.
-  pub var hearing: Hearing? = none
+  pub var desk = Desk(Slip())
 
   // The day book gains the sum as its audit ends, so this remembers whether it was there before.
   var was_in_book = false
 
-  pub live is_repeat = if @hearing?.is_over == true {
+  pub live is_repeat = if @desk.hearing?.is_over == true {
     @was_in_book
   } else {
-    @slip.sum() is some(sum) and @book.has(sum)
+    @desk.slip.sum() is some(sum) and @book.has(sum)
   }
 
-  pub live is_near_miss = @hearing is some(current)
+  pub live is_near_miss = @desk.hearing is some(current)
     and current.verdict() is some(:no_solution | :several)
     and hints.is_one_word_from(current.audit.sum, @unfound)
 
-  pub live can_ring = @slip.sum() is not none and @hearing is none
+  pub live can_ring = @desk.slip.sum() is not none and @desk.hearing is none
 
   pub fn pick(picked: Word) {
-    withdraw()
-    @slip.pick(picked)
+    ring.stop()
+    @desk.pick(picked)
   }
 
   pub fn rub_out(line: Line) {
-    withdraw()
-    @slip.rub_out(line)
+    ring.stop()
+    @desk.rub_out(line)
   }
 
-  pub fn clear() {
-    withdraw()
-    @slip = Slip()
-  }
+  pub fn clear() { start_from(Slip()) }
 
   // Puts a sum from the day book back on the slip.
   pub fn copy_out(sum: Sum) {
-    withdraw()
-    @slip = Slip.of(sum)
+    start_from(Slip.of(sum))
     Window.scroll_into_view("slip")
   }
 
-  fn withdraw() {
+  fn start_from(fresh: Slip) {
     ring.stop()
-    @hearing = none
+    @desk = Desk(fresh)
   }
 
   pub action ring() {
     skip if running
 
-    sum = @slip.sum() else return
-    @hearing = Hearing(Audit.of(sum))
-    loop {
-      if edit @hearing is some(current) { current.go_on() }
-      if @hearing?.is_over != false { break }
+    @desk.ring()
+    while @desk.hearing?.is_over == false {
       await sleep(time_for_a_column)
+      @desk.go_on()
     }
 
     was_cleared = @is_cleared
-    enter_in_book(sum)
+    enter_in_book()
     if @is_cleared and not was_cleared {
       await sleep(time_to_admire_the_gateau)
       @is_receipt_open = true
     }
   }
 
-  fn enter_in_book(sum: Sum) {
+  fn enter_in_book() {
+    sum = @desk.stamped() else return
     @was_in_book = @book.has(sum)
     if not @was_in_book { @saved.change(it => it.sums.push(sum.text())) }
-    if @hearing?.verdict() == :exactly_one { collection.add(sum) }
+    if @desk.hearing?.verdict() == :exactly_one { collection.add(sum) }
   }
 
   pub fn show_receipt(is_open: Bool) { @is_receipt_open = is_open }
@@ -105,7 +96,5 @@ pub helper sitting(number: TrolleyNumber) {
     @saved.change(it => it.whispers.push(copy text))
   }
 
-  pub fn turn_answer(step: Int) {
-    if edit @hearing is some(current) { current.turn_answer(step) }
-  }
+  pub fn turn_answer(step: Int) { @desk.turn_answer(step) }
 }

@@ -19,7 +19,7 @@ pub view SlipView(play: sitting) {
   <section id="slip" class="slip" aria-label="Your sum">
     <header><h2>"Application for cake"</h2><span>"Form 3b"</span></header>
     <div class="lines">
-      if play.hearing is some(hearing) and hearing.answer() is none {
+      if play.desk.hearing is some(hearing) and hearing.answer() is none {
         <div
           class="band"
           class.failed={hearing.latest()?.ways == 0}
@@ -30,11 +30,11 @@ pub view SlipView(play: sitting) {
       <Ways play={play}/>
     </div>
     <footer>
-      if play.hearing is some(hearing) {
+      if play.desk.hearing is some(hearing) {
         <Answer hearing={hearing} on.turn={play.turn_answer(value)}/>
       }
     </footer>
-    if play.hearing?.verdict() is some(verdict) {
+    if play.desk.hearing?.verdict() is some(verdict) {
       <strong class="stamp {verdict.name}">{stamp_text(verdict)}</strong>
     }
     if play.is_near_miss { <strong class="near-miss"><Cherry/>"One word away"</strong> }
@@ -43,7 +43,7 @@ pub view SlipView(play: sitting) {
     <button class="primary ring" disabled={not play.can_ring} on.click={play.ring()}>
       <Icon name={icons.concierge_bell}/>"Ring for an audit"
     </button>
-    <button disabled={play.slip.is_blank()} on.click={play.clear()}>"Clear"</button>
+    <button disabled={play.desk.slip.is_blank()} on.click={play.clear()}>"Clear"</button>
   </div>
 }
 
@@ -52,7 +52,7 @@ view Ways(play: sitting) {
     <span>"Ways left"</span>
     for column in reverse 0..longest_word {
       <span class="count">
-        if play.hearing?.ways_after(column) is some(ways) {
+        if play.desk.hearing?.ways_after(column) is some(ways) {
           <i class.zero={ways == 0}>{ways.with_commas()}</i>
         }
       </span>
@@ -86,8 +86,8 @@ view Answer(hearing: Hearing, on.turn: Int) {
 }
 
 view SlipLine(play: sitting, line: Line) {
-  live written = play.slip.word_on(line)
-  live is_next = play.slip.pencil == line
+  live written = play.desk.slip.word_on(line)
+  live is_next = play.desk.slip.pencil == line
 
   <button
     class="plain line {line.name}"
@@ -110,7 +110,7 @@ view SlipLine(play: sitting, line: Line) {
         <span class="cell">
           if one.letter_in(column) is some(letter) {
             <b>{letter_name(letter)}</b>
-            if play.hearing?.answer()?.digits[letter] is some(digit) { <i>{digit}</i> }
+            if play.desk.hearing?.answer()?.digits[letter] is some(digit) { <i>{digit}</i> }
           }
         </span>
       }

@@ -6,10 +6,10 @@ import ./sitting { sitting }
 const accountants: List<Person> = [:grudge, :prim, :tally]
 
 pub view StaffView(play: sitting) {
-  live remark = if play.hearing is some(hearing) {
+  live remark = if play.desk.hearing is some(hearing) {
     remarks.on_hearing(hearing, play.is_repeat)
   } else {
-    remarks.on_slip(play.slip, play.is_repeat)
+    remarks.on_slip(play.desk.slip, play.is_repeat)
   }
 
   <div class="staff">

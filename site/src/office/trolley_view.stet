@@ -12,7 +12,7 @@ pub view TrolleyView(play: sitting) {
         <div class="shelf">
           <button
             class="plain word"
-            aria-pressed={play.slip.line_of(one) is not none}
+            aria-pressed={play.desk.slip.line_of(one) is not none}
             on.click={play.pick(one)}
           >
             {one.text()}

@@ -9,7 +9,7 @@ const row_height = 25
 
 pub view WorkingView(play: sitting) {
   <section class="sheet" aria-label="The auditors' working">
-    if play.slip.sum() is some(sum) { <Grid play={play} sum={sum}/> } else { <Specimen/> }
+    if play.desk.slip.sum() is some(sum) { <Grid play={play} sum={sum}/> } else { <Specimen/> }
   </section>
 }
 
@@ -26,7 +26,7 @@ view Specimen() {
 }
 
 view Grid(play: sitting, sum: Sum) {
-  live rows = working.rows(sum, play.hearing?.columns_done else 0, play.hearing?.latest())
+  live rows = working.rows(sum, play.desk.hearing?.columns_done else 0, play.desk.hearing?.latest())
 
   <h2>"What each letter can be"</h2>
   <svg viewBox="0 0 256 {row_height * max(10, @rows.size)}" role="list">

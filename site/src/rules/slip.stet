@@ -14,6 +14,12 @@ pub type Slip { pub readonly words: [Word?; 3], pub readonly pencil: Line }
     every earlier in 0..later { @words[later] is none or @words[later] != @words[earlier] }
   }
 
+pub spec fn is_stacked_on(sum: Sum, slip: Slip) -> Bool {
+  slip.words[0] == some(sum.upper)
+    and slip.words[1] == some(sum.lower)
+    and slip.words[2] == some(sum.total)
+}
+
 pub fn Slip.new() -> Slip { Slip { words: [none, none, none], pencil: :upper } }
 
 pub fn Slip.of(sum: Sum) -> Slip {
@@ -48,5 +54,7 @@ pub fn Slip.rub_out(edit self, line: Line) {
 pub fn Slip.is_blank(self) -> Bool { @words.all(it => it is none) }
 
 pub fn Slip.sum(self) -> Sum? {
+  claim every sum: Sum { (result == some(sum)) == is_stacked_on(sum, self) }
+
   Sum { upper: try @words[0], lower: try @words[1], total: try @words[2] }
 }
