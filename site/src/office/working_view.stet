@@ -1,6 +1,5 @@
 // The sheet beside the slip. It shows a specimen until there's a sum to work on.
 import ../rules/key { Digit }
-import ../rules/sum { Sum }
 import ../rules/word { letter_name }
 import ../rules/working { Row }
 import ./sitting { sitting }
@@ -9,7 +8,7 @@ const row_height = 25
 
 pub view WorkingView(play: sitting) {
   <section class="sheet" aria-label="The auditors' working">
-    if play.desk.slip.sum() is some(sum) { <Grid play={play} sum={sum}/> } else { <Specimen/> }
+    if play.desk.slip.sum() is not none { <Grid play={play}/> } else { <Specimen/> }
   </section>
 }
 
@@ -25,8 +24,8 @@ view Specimen() {
   </p>
 }
 
-view Grid(play: sitting, sum: Sum) {
-  live rows = working.rows(sum, play.desk.hearing?.columns_done else 0, play.desk.hearing?.latest())
+view Grid(play: sitting) {
+  live rows = working.rows(play.desk)
 
   <h2>"What each letter can be"</h2>
   <svg viewBox="0 0 256 {row_height * max(10, @rows.size)}" role="list">
