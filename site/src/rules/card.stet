@@ -80,8 +80,7 @@ fn parse(code: Str) -> Sum? {
 
 // Nothing calls this. It's here for its claim, which covers every gateau from every trolley.
 pub fn link_opens_as_the_same_sum(trolley: Trolley, earned: Entry) -> Bool {
-  proved require can_be_stacked(earned.sum, trolley.words) and earned.cake == some(:gateau)
-  claim result
+  claim if can_be_stacked(earned.sum, trolley.words) and earned.cake == some(:gateau) { result }
 
   opened = read(code_for(earned.sum)) catch _ { return false }
   opened.sum == earned.sum
