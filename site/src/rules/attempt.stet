@@ -1,7 +1,7 @@
 // A friend's attempt at a puzzle card.
 import ./key { Digit, Key }
 import ./puzzle { Puzzle }
-import ./steps
+import ./steps { carries_are_nought_or_one, goes_on_from, owed }
 import ./sum { solves }
 import ./word { Letter }
 
@@ -58,8 +58,17 @@ pub type Mark = open | balances | wrong
 // Marks each column, with the units first. The carry out of an open or a wrong column could be 0 or
 // 1, so the next column gets the benefit of the doubt.
 pub fn Attempt.marks(self) -> List<Mark> {
+  claim result.size == @puzzle.sum.width()
+
+  // Digits that are right never get a cross.
+  claim if @is_right_so_far() { not result.has(:wrong) }
+
   var marks = List<Mark>(), carries: List<u8> = [0]
+  proof carries_are_nought_or_one(@puzzle.sum, @puzzle.answer, 0)
   for column in 0..@puzzle.sum.width() {
+    invariant if @is_right_so_far() { not marks.has(:wrong) and @has_true_carry(carries, column) }
+
+    proof carries_are_nought_or_one(@puzzle.sum, @puzzle.answer, column + 1)
     carried = @carries_out_of(column, carries)
     is_open = steps.blank_letter(@puzzle.sum, column, @key) is not none
     marks.push(if is_open { :open } else if carried.is_empty() { :wrong } else { :balances })
@@ -69,13 +78,38 @@ pub fn Attempt.marks(self) -> List<Mark> {
   marks
 }
 
+spec fn Attempt.is_right_so_far(self) -> Bool { goes_on_from(@puzzle.answer, @key) }
+
+spec fn Attempt.has_true_carry(self, carries: [u8], column: Int) -> Bool {
+  require column >= 0
+
+  any carry in carries { carry == owed(@puzzle.sum, @puzzle.answer, column) }
+}
+
 fn Attempt.carries_out_of(self, column: Size, carries_in: [u8]) -> List<u8> {
+  proved require column < @puzzle.sum.width()
+  claim if steps.blank_letter(@puzzle.sum, column, @key) is not none {
+    result.is_empty()
+  } else if @is_right_so_far() and @has_true_carry(carries_in, column) {
+    @has_true_carry(result, column + 1)
+  }
+
+  proof carries_are_nought_or_one(@puzzle.sum, @puzzle.answer, column + 1)
   sum = @puzzle.sum
   if steps.blank_letter(sum, column, @key) is not none { return [] }
-  carried = carries_in.filter_map(carry => steps.add_column(sum, column, carry, @key))
+  var carried = List<u8>()
+  for at, carry in carries_in {
+    invariant if @is_right_so_far() and @has_true_carry(carries_in[..at], column) {
+      @has_true_carry(carried, column + 1)
+    }
 
-  // The last column has nowhere to carry to.
-  carried.filter(carry => carry == 0 or column + 1 < sum.width()).map(carry => u8(carry))
+    carry_out = steps.add_column(sum, column, carry, @key) else continue
+
+    // The last column has nowhere to carry to.
+    if carry_out == 0 or column + 1 < sum.width() { carried.push(u8(carry_out)) }
+  }
+
+  carried
 }
 
 // The saved form has a character for each of the sum's letters: its digit, or a dash.

@@ -71,7 +71,7 @@ spec fn ends_filled(letters: [Letter], key: Key, count: Int) -> Bool {
 }
 
 // What has to be carried into `column` for the rest of the sum to add up.
-spec fn owed(sum: Sum, key: Key, column: Int) -> Int {
+pub spec fn owed(sum: Sum, key: Key, column: Int) -> Int {
   require column >= 0
 
   left_part(sum.total, key, column)
@@ -89,6 +89,19 @@ spec fn left_part(spelled: Word, key: Key, column: Int) -> Int {
 proof fn splits_off_a_digit(spelled: Word, key: Key, column: Size) {
   claim left_part(spelled, key, column)
     == 10 * left_part(spelled, key, column + 1) + digit_in(spelled, column, key)
+}
+
+pub proof fn carries_are_nought_or_one(sum: Sum, answer: Key, column: Size) {
+  require solves(answer, sum)
+  claim 0 <= owed(sum, answer, column) <= 1
+  claim if column == 0 or column >= sum.width() { owed(sum, answer, column) == 0 }
+
+  if column > 0 {
+    carries_are_nought_or_one(sum, answer, column - 1)
+    splits_off_a_digit(sum.upper, answer, column - 1)
+    splits_off_a_digit(sum.lower, answer, column - 1)
+    splits_off_a_digit(sum.total, answer, column - 1)
+  }
 }
 
 pub proof fn a_full_key_goes_no_further(sum: Sum, key: Key, count: Int) {
