@@ -32,6 +32,15 @@ pub fn Attempt.write(edit self, letter: Letter, digit: Digit) {
     }
   }
 
+  claim identical(@puzzle, old @puzzle)
+
+  // A digit that agrees with some fuller key adds to what's written, and disturbs nothing.
+  claim every fuller: Key {
+    if goes_on_from(fuller, old @key) and fuller.digits[letter] == some(digit) {
+      goes_on_from(fuller, @key) and goes_on_from(@key, old @key)
+    }
+  }
+
   if not @may_write(letter, digit) { return }
   if @key.holders[digit] is some(holder) { @key.erase(holder) }
   @key.erase(letter)
@@ -113,15 +122,55 @@ fn Attempt.carries_out_of(self, column: Size, carries_in: [u8]) -> List<u8> {
 }
 
 // The saved form has a character for each of the sum's letters: its digit, or a dash.
+spec fn is_saved_form(text: [u8], letters: [Letter], key: Key) -> Bool {
+  text.size == letters.size and every at, letter in letters {
+    text[at] == if key.digits[letter] is some(digit) { '0' + digit } else { '-' }
+  }
+}
+
 pub fn Attempt.text(self) -> Text {
-  @puzzle.sum.letters().map(it => @key.digits[it].map(digit => "{digit}") else "-").join("")
+  claim is_saved_form(result, @puzzle.sum.letters(), @key)
+
+  letters = @puzzle.sum.letters()
+  var text = Text()
+  for at, letter in letters {
+    invariant is_saved_form(text, letters[..at], @key)
+
+    text.add(if @key.digits[letter] is some(digit) { "{digit}" } else { "-" })
+  }
+
+  text
 }
 
 pub fn Attempt.read(take puzzle: Puzzle, text: Str) -> Attempt {
+  claim result.puzzle == puzzle
+
+  // Each keystroke is saved and read back, so this is what keeps the digits where they were put.
+  claim every saved: Attempt {
+    if saved.puzzle.sum == puzzle.sum and is_saved_form(text, puzzle.sum.letters(), saved.key) {
+      every letter: Letter { result.key.digits[letter] == saved.key.digits[letter] }
+    }
+  }
+
   letters = puzzle.sum.letters()
   var attempt = Attempt(puzzle)
   for at, letter in letters {
+    invariant attempt.puzzle == old puzzle
+    invariant every saved: Attempt {
+      if saved.puzzle.sum == attempt.puzzle.sum and is_saved_form(text, letters, saved.key) {
+        goes_on_from(saved.key, attempt.key) and every done in 0..at {
+          attempt.key.digits[letters[done]] == saved.key.digits[letters[done]]
+        }
+      }
+    }
+
     if text.bytes.get(at) is some(byte) and Digit.of(Int(byte) - '0') is some(digit) {
+      prove every saved: Attempt {
+        if saved.puzzle.sum == attempt.puzzle.sum and is_saved_form(text, letters, saved.key) {
+          saved.key.digits[letter] == some(digit) and attempt.may_write(letter, digit)
+        }
+      }
+
       attempt.write(letter, digit)
     }
   }
