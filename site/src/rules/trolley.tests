@@ -39,20 +39,23 @@ test "a number always deals the same trolley, since links and saved games rely o
 
 // Each line has a number, its words, and its unique sums in the order that Dot hints at them. These
 // are what players have been dealt. If they no longer match, mend the dealer and not the file.
+//
+// It has the first sixty, every 2,500th and the last. It also has three whose search takes over
+// 4,000 tries, and six, such as 810, where the dealer gives up and uses the house puzzle.
 const dealt: [u8] = embed "golden/trolleys.txt"
 
-test "a hundred trolleys from first to last are dealt as they always were" {
+test "trolleys from first to last are dealt as they always were" {
   set_time_limit(120s)
   lines = dealt.utf8_lossy().lines().map(line => "{line}")
-  expect lines.size == 100
-  line = lines[each(0..100)]
+  expect lines.size == 109
+  line = lines[each(0..109)]
   trolley = Trolley.deal(TrolleyNumber(line.cut(':').0.to_int() else panic("no number")))
   words = trolley.words.map(it => it.text()).join(" ")
   sums = trolley.puzzles.map(it => it.sum.text()).join(" ")
   expect "{trolley.number}: {words} | {sums}" == line
 }
 
-// Changing one word might spare all of those hundred, and still change thousands of others.
+// Changing one word might spare all of those, and still change thousands of others.
 test "the vocabulary has the words that it always had, in the same order" {
   listing = vocabulary.words.map(it => it.text()).join(" ")
   expect vocabulary.words.size == 403

@@ -58,9 +58,18 @@
 58: HEAT LESS SALE STAR ALERT ENTER HASTE PASTE STATE | PASTE+STAR=ALERT LESS+HEAT=HASTE ALERT+LESS=HASTE ALERT+LESS=PASTE ALERT+LESS=STATE STATE+LESS=ENTER ALERT+STAR=HASTE ALERT+STAR=PASTE ALERT+STAR=STATE ENTER+STAR=HASTE ENTER+STAR=PASTE ENTER+STAR=STATE HASTE+STAR=ALERT STATE+ALERT=ENTER
 59: LET MESS ADDER DREAM SMALL TABLE TEASE LADDER SETTLE | DREAM+TABLE=LADDER MESS+LET=TABLE TABLE+LET=DREAM DREAM+ADDER=TEASE DREAM+ADDER=SETTLE LADDER+ADDER=SETTLE TEASE+DREAM=LADDER LADDER+DREAM=SETTLE SETTLE+DREAM=LADDER TEASE+SMALL=LADDER
 60: BED TIE BITE DEBT EDIT NINE TIDE LENDER LITTLE | TIDE+LITTLE=LENDER EDIT+BED=BITE LITTLE+TIE=LENDER TIDE+BITE=DEBT LENDER+DEBT=LITTLE
+171: BED PET LEAN REAL APPLE LEARN PAPER TALLY LETTER | REAL+TALLY=APPLE REAL+BED=APPLE REAL+LEAN=APPLE REAL+LEAN=PAPER
+810: COT ODD CENT LEND MORE NEED REST SEND MONEY | SEND+MORE=MONEY MORE+CENT=MONEY MORE+LEND=MONEY
+1356: ERA DATA DOOR EARN NEAT RARE EATEN TRADE TREND | RARE+TRADE=EATEN EATEN+DATA=TREND EARN+DOOR=TREND EATEN+DOOR=TRADE EATEN+DOOR=TREND EATEN+EARN=TREND TREND+TRADE=EATEN
+1376: AREA PLAN PLOT RENT APPLE PETAL SLATE TEASE TOAST | TEASE+PETAL=APPLE PETAL+PLAN=SLATE APPLE+PLOT=PETAL PETAL+RENT=APPLE PETAL+APPLE=TOAST
 2500: DEN EAR END DATA EARN NEAR NEAT THREE TENDER | NEAR+END=EARN NEAR+EAR=THREE NEAT+EAR=EARN DATA+END=THREE NEAR+END=THREE NEAT+END=DATA NEAT+NEAR=THREE
+4285: ALE PAN DEAR EASE MORE SEND MONEY ASSESS ERASER | SEND+MORE=MONEY DEAR+PAN=MONEY EASE+PAN=MONEY MORE+DEAR=MONEY
 5000: SEA MELT CLEAR CREAM LATER METAL TREAT ESTATE SELLER | TREAT+CREAM=METAL TREAT+MELT=LATER CREAM+CLEAR=ESTATE TREAT+CLEAR=METAL SELLER+CLEAR=ESTATE TREAT+CREAM=LATER TREAT+CREAM=SELLER SELLER+CREAM=ESTATE TREAT+METAL=ESTATE
+6245: RED SEA MORE SEND TEST ENTER MONEY SENSE STORE | SEND+MORE=MONEY ENTER+SEND=STORE
+6890: COD CENT MORE RENT SEND TEST MONEY STORE TELLER | SEND+MORE=MONEY MORE+CENT=MONEY
+7227: ALE NOD LESS MORE NOON NOTE SEND MONEY SMALL | SEND+MORE=MONEY LESS+ALE=MONEY NOON+NOD=SMALL MORE+LESS=MONEY SMALL+LESS=MONEY
 7500: NAP ACRE AREA EARN IRON PEAR PRESS SCORE SPARE | AREA+EARN=PRESS AREA+NAP=EARN PEAR+AREA=EARN PRESS+AREA=SPARE SCORE+AREA=PRESS
+8386: ODD MEND MORE NEED ROOM SEND ADDER ERROR MONEY | SEND+MORE=MONEY MORE+MEND=ERROR ROOM+MEND=ADDER
 10000: ANT NET PIE SIP TOE LEASE SPOON TEASE PARCEL | SIP+SPOON=TEASE SPOON+SIP=LEASE SPOON+LEASE=PARCEL TEASE+LEASE=PARCEL
 12500: LAP ONE PAN APRON CLEAR SCONE CEREAL PARCEL SEASON | SCONE+ONE=CLEAR CLEAR+ONE=APRON SCONE+ONE=APRON
 15000: BIN BEAN DARE DEAR DINE EARN LEAN BREAD DINER | LEAN+DARE=DINER DARE+BEAN=DINER DINE+BEAN=DINER EARN+DARE=BREAD LEAN+DINE=DINER DINER+DINE=BREAD BREAD+EARN=DINER
