@@ -73,7 +73,6 @@ pub fn Attempt.marks(self) -> List<Mark> {
   claim if @is_right_so_far() { not result.has(:wrong) }
 
   var marks = List<Mark>(), carries: List<u8> = [0]
-  proof carries_are_nought_or_one(@puzzle.sum, @puzzle.answer, 0)
   for column in 0..@puzzle.sum.width() {
     invariant if @is_right_so_far() { not marks.has(:wrong) and @has_true_carry(carries, column) }
 
@@ -103,15 +102,10 @@ fn Attempt.carries_out_of(self, column: Size, carries_in: [u8]) -> List<u8> {
     @has_true_carry(result, column + 1)
   }
 
-  proof carries_are_nought_or_one(@puzzle.sum, @puzzle.answer, column + 1)
   sum = @puzzle.sum
   if steps.blank_letter(sum, column, @key) is not none { return [] }
   var carried = List<u8>()
-  for at, carry in carries_in {
-    invariant if @is_right_so_far() and @has_true_carry(carries_in[..at], column) {
-      @has_true_carry(carried, column + 1)
-    }
-
+  for carry in carries_in {
     carry_out = steps.add_column(sum, column, carry, @key) else continue
 
     // The last column has nowhere to carry to.
@@ -133,9 +127,7 @@ pub fn Attempt.text(self) -> Text {
 
   letters = @puzzle.sum.letters()
   var text = Text()
-  for at, letter in letters {
-    invariant is_saved_form(text, letters[..at], @key)
-
+  for letter in letters {
     text.add(if @key.digits[letter] is some(digit) { "{digit}" } else { "-" })
   }
 
@@ -155,7 +147,6 @@ pub fn Attempt.read(take puzzle: Puzzle, text: Str) -> Attempt {
   letters = puzzle.sum.letters()
   var attempt = Attempt(puzzle)
   for at, letter in letters {
-    invariant attempt.puzzle == old puzzle
     invariant every saved: Attempt {
       if saved.puzzle.sum == attempt.puzzle.sum and is_saved_form(text, letters, saved.key) {
         goes_on_from(saved.key, attempt.key) and every done in 0..at {
@@ -165,12 +156,6 @@ pub fn Attempt.read(take puzzle: Puzzle, text: Str) -> Attempt {
     }
 
     if text.bytes.get(at) is some(byte) and Digit.of(Int(byte) - '0') is some(digit) {
-      prove every saved: Attempt {
-        if saved.puzzle.sum == attempt.puzzle.sum and is_saved_form(text, letters, saved.key) {
-          saved.key.digits[letter] == some(digit) and attempt.may_write(letter, digit)
-        }
-      }
-
       attempt.write(letter, digit)
     }
   }

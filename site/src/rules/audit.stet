@@ -126,12 +126,6 @@ fn search(
 
       if not may_take(sum, key, letter, digit) { continue }
       key.give(letter, digit)
-      prove every answer: Key {
-        if goes_on_from(answer, old key) and answer.digits[letter] == some(digit) {
-          goes_on_from(answer, key)
-        }
-      }
-
       search(sum, column, carry, edit key, edit answers, edit columns)
       key.erase(letter)
     }

@@ -10,6 +10,7 @@ pub fn to(sum: Sum) -> Objection? {
   claim every key: Key {
     if solves(key, sum) { result is none }
   } by {
+    // Adding two numbers can't lose a digit, or gain more than one.
     size_follows_value(sum.upper.letters, key)
     size_follows_value(sum.lower.letters, key)
     size_follows_value(sum.total.letters, key)

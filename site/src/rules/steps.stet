@@ -96,12 +96,7 @@ pub proof fn carries_are_nought_or_one(sum: Sum, answer: Key, column: Size) {
   claim 0 <= owed(sum, answer, column) <= 1
   claim if column == 0 or column >= sum.width() { owed(sum, answer, column) == 0 }
 
-  if column > 0 {
-    carries_are_nought_or_one(sum, answer, column - 1)
-    splits_off_a_digit(sum.upper, answer, column - 1)
-    splits_off_a_digit(sum.lower, answer, column - 1)
-    splits_off_a_digit(sum.total, answer, column - 1)
-  }
+  if column > 0 { carries_are_nought_or_one(sum, answer, column - 1) }
 }
 
 pub proof fn a_full_key_goes_no_further(sum: Sum, key: Key, count: Int) {

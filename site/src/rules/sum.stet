@@ -100,7 +100,6 @@ pub fn Sum.letters(self) -> List<Letter> {
 
   var met = List<Letter>()
   for column in 0..@width() {
-    invariant met.all_distinct(letter => letter) and every letter in met { @uses(letter) }
     invariant ends_among(@upper.letters, column, met)
     invariant ends_among(@lower.letters, column, met)
     invariant ends_among(@total.letters, column, met)

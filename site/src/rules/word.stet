@@ -28,11 +28,7 @@ pub fn Word.parse(text: Str) -> Word? {
   claim every one: Word { (result == some(one)) == (text == in_capitals(one)) }
 
   var letters = List<Letter>()
-  for at, byte in text.bytes {
-    invariant letters.size == at and every done in 0..at { text[done] == capital(letters[done]) }
-
-    letters.push(try Letter.of(Int(byte) - 'A'))
-  }
+  for byte in text.bytes { letters.push(try Letter.of(Int(byte) - 'A')) }
 
   if 1 <= letters.size <= longest_word { Word { letters } } else { none }
 }
