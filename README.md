@@ -21,28 +21,73 @@ It's written in Stet, whose pages are experimental. It has only been tried in Ch
 
 ## The rules that it keeps
 
-These are proved, for every call that returns. "Solution" is defined once, by `solves` in
-[sum.stet](site/src/rules/sum.stet), as ordinary addition of the numbers that the words spell.
+"Solution" is defined once, by `solves` in [sum.stet](site/src/rules/sum.stet), as ordinary addition
+of the numbers that the words spell.
+
+### Proved
+
+The audit:
 
 - **Different letters always take different digits, and no number begins with zero.** That holds for
   every solution that the audit finds, and for whatever a friend has written on a card so far.
 - **The audit finds every solution, and nothing else.** So its verdict and its count of solutions are
   right, and **a sum is called unique only when there's no second answer.** The search is proved to
   miss nothing. That each find is a solution is proved because it's checked against the whole sum.
+- The audit that's being heard is of the sum on the slip, and any change to the slip withdraws it.
+- The stamp is the audit's verdict. It comes after the last column, or after one that leaves no way,
+  and then it's "No solution". It takes at most one more step than the sum has columns.
+- Digits are pencilled in only with the stamp, just if the sum balances, and are one of its solutions.
+- The working never strikes out a digit of any solution. The ways left after the last column are the
+  number of solutions.
+- A sum that's objected to, for its length or for too many letters, has that fault and no solution.
+
+The trolley:
+
 - **Every trolley holds at least one unique sum,** made of three different words that are on it.
-- A sum earns cake just if it has a solution, and the gateau just if it has exactly one.
-- A trolley's day book has no sum twice, even with the two upper words swapped.
+- It has nine different words, all from the vocabulary.
+- Its list of unique sums has every one that its words make, once each. The goal is three of them,
+  or all if there are fewer.
+- Dot counts and hints from a list of just those that aren't in the day book yet. A sum from the
+  slip is one word away just if changing one of its words would make a sum on that list.
+
+The cake:
+
+- A sum's entry has its true number of solutions. It earns the gateau for one, Battenberg for two to
+  nine, seed cake for ten or more, and nothing for none.
+- The day book has every saved sum that can be stacked from its trolley, and no other. So a sum that
+  has been saved keeps its cake, whatever else is saved with it.
+- It has no sum twice, even with the two upper words swapped.
+
+The cards:
+
+- A card is the sum in its link. A link opens just if it spells a unique sum of words from the
+  vocabulary, so every gateau from every trolley makes a link that opens.
 - A card's sum has exactly one solution, and an attempt counts as solved just if it's that one.
+- A friend's digits read back as they were saved, and get no cross while all of them are right.
 
-These are only tested:
+### Where the proofs stop
 
-- The "ways left" under each column, which are compared with a brute-force model, and the digits
-  that the working strikes out.
-- That a trolley has nine words, and that Dot's count of its unique sums leaves none out.
-- The line between Battenberg and seed cake, the cherries, the hints, and a card's ticks and crosses.
-- Reading words, links and saved games, and all that the page draws, says and saves.
+They cover the functions in site/src/rules, for calls that return. An audit and a deal are proved to
+end, but not to be quick, and no call is proved free of panics. The page's views, timers and storage
+are outside them. Two facts that they use are worked out by the build: that the vocabulary has no
+repeats, and that the house puzzle is unique and made from it.
 
-Printing and the animations have no tests.
+### Only tested
+
+- That a number always deals the same trolley. 109 of them are
+  [pinned](site/src/rules/golden/trolleys.txt), with the whole vocabulary.
+- The ways left under the other columns, which are compared with a brute-force model, and that the
+  working strikes out the digits that it should.
+- That a wrong column on a card gets a cross and a right one a tick, and which letter is revealed.
+- Which line of the slip a word goes on, the order of the day book, the totals on the plate, and
+  which words of a hint are given away.
+- That the page takes a hearing to its end, saves just the sums that were stamped, files each card
+  once, and still reads what earlier visits saved.
+- That a printed card shows no digit, tick or cross. That's tried with Chromium's print styles, and
+  not on paper.
+- All else that the page draws and says.
+
+The animations have no tests.
 
 ## Decisions where the brief is silent
 
@@ -54,6 +99,8 @@ Printing and the animations have no tests.
 - A trolley is dealt by searching, which takes about 0.2 seconds on a desktop. The slowest of the first
   1,500 does about five times that work. Any change to the vocabulary or the dealer changes
   every trolley.
+- If the search for a trolley's first sum gives up, it gets the house puzzle, SEND + MORE = MONEY.
+  That happens to 6 of the first 12,000.
 
 ## The code
 
