@@ -62,6 +62,14 @@ test "columns are marked, work is kept, and the answer earns the gateau" {
   expect boxes(tab) == "SENDMOREMONEY"
 }
 
+test "a letter can be typed as the capital that the card shows" {
+  tab = open_money()
+  type_keys(tab, "d7")
+  tab.press("shift+s")
+  tab.press("9")
+  expect boxes(tab) == "S9END7MOREMONEY"
+}
+
 test "a card can be worked on when the browser won't save" {
   tab = open_money()
   tab.set_storage_full(true)
