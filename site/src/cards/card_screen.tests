@@ -113,3 +113,52 @@ test "a printed card is blank, whether it's wrong, half done or solved" {
   tab.set_printing(false)
   expect boxes(tab) == written
 }
+
+table MoneyLetter | capital: Str {
+  s               | "S"
+  e               | "E"
+  n               | "N"
+  d               | "D"
+  m               | "M"
+  o               | "O"
+  r               | "R"
+  y               | "Y"
+}
+
+type Stroke = letter(MoneyLetter, with_shift: Bool) | digit(Digit) | backspace
+
+// The model is a pencil that's over one letter, and a note of which letter has each digit.
+test "a digit goes to the letter that was typed last, however that was typed" (
+  strokes: [Stroke; 24],
+) {
+  set_time_limit(120s)
+  tab = open_money()
+  var pencil = "D", holders = List.filled(10, Text(""))
+  for stroke in strokes {
+    match stroke {
+      :letter(letter, with_shift) => {
+        tab.press(if with_shift { "shift+{letter.name}" } else { "{letter.name}" })
+        pencil = letter.capital
+      }
+      :digit(digit) => {
+        tab.press("{digit}")
+        if digit > 0 or pencil is not "S" | "M" {
+          if holders.find(pencil) is some(before) { holders[before] = "" }
+          holders[digit] = pencil
+        }
+      }
+      :backspace => {
+        tab.press("backspace")
+        if holders.find(pencil) is some(before) { holders[before] = "" }
+      }
+    }
+
+    var expected = ""
+    for name in "SENDMOREMONEY".chars {
+      expected.add(if holders.find("{name}") is some(digit) { "{name}{digit}" } else { "{name}" })
+    }
+
+    expect boxes(tab) == expected
+    expect tab.texts(css(".box[aria-pressed=true] b")).first() == pencil
+  }
+}
