@@ -30,8 +30,10 @@ pub view CardScreen(code: Str) {
 
 type Press = letter(Letter) | digit(Digit) | erase
 
+// The card shows capitals, so people type a letter both with Shift and without.
 fn commands_for(letters: [Letter]) -> List<Command<Press>> {
   letters.map(it => command(:letter(it), letter_name(it).lower_ascii()))
+    + letters.map(it => command(:letter(it), "shift+{letter_name(it).lower_ascii()}"))
     + List.filled_by(10, it => command(:digit(Digit(it)), "{it}"))
     + [command(:erase, "backspace"), command(:erase, "delete")]
 }
