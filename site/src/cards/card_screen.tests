@@ -133,10 +133,23 @@ table MoneyLetter | capital: Str {
   y               | "Y"
 }
 
-type Stroke = letter(MoneyLetter, with_shift: Bool) | digit(Digit) | backspace
+table Control | label: Str {
+  office      | "The office"
+  box         | "Card box (0)"
+  rules       | "Rules"
+  rub_out     | "Rub out"
+  print       | "Print"
+}
+
+type Stroke =
+  | letter(MoneyLetter, with_shift: Bool)
+  | digit(Digit)
+  | backspace
+  | move_focus(Control)
+  | type_in_a_dialog(Digit)
 
 // The model is a pencil that's over one letter, and a note of which letter has each digit.
-test "a digit goes to the letter that was typed last, however that was typed" (
+test "a digit goes to the letter that was typed last, in either case and wherever the focus is" (
   strokes: [Stroke; 24],
 ) {
   set_time_limit(120s)
@@ -158,6 +171,15 @@ test "a digit goes to the letter that was typed last, however that was typed" (
       :backspace => {
         tab.press("backspace")
         if holders.find(pencil) is some(before) { holders[before] = "" }
+      }
+      :move_focus(control) => tab.focus(control.label)
+
+      // These keys are the dialog's, whether or not they're typed in its field.
+      :type_in_a_dialog(digit) => {
+        tab.click("Trolleys")
+        tab.press_in("Cancel", "{digit}")
+        tab.press_in("Or any number from 1 to 99,999", "{digit}")
+        tab.click("Cancel")
       }
     }
 
