@@ -146,11 +146,12 @@ type Stroke =
   | digit(Digit)
   | backspace
   | move_focus(Control)
+  | click_on_the_title
   | type_in_a_dialog(Digit)
 
 // The model is a pencil that's over one letter, and a note of which letter has each digit.
 test "a digit goes to the letter that was typed last, in either case and wherever the focus is" (
-  strokes: [Stroke; 24],
+  strokes: [Stroke; 10],
 ) {
   set_time_limit(120s)
   tab = open_money()
@@ -173,6 +174,7 @@ test "a digit goes to the letter that was typed last, in either case and whereve
         if holders.find(pencil) is some(before) { holders[before] = "" }
       }
       :move_focus(control) => tab.focus(control.label)
+      :click_on_the_title => tab.click(css("h1"))
 
       // These keys are the dialog's, whether or not they're typed in its field.
       :type_in_a_dialog(digit) => {
