@@ -1,3 +1,5 @@
+.within-earshot { display: flex; flex: 1; flex-direction: column; outline: none; }
+
 .puzzle-card {
   display: grid;
   gap: 10px;

@@ -19,12 +19,16 @@ fn reading_of(code: Str) -> Reading {
   :accepted(card.read(code) catch why { return :refused(why) })
 }
 
-pub view CardScreen(code: Str) {
+// The children are drawn above the card, which still hears the keys while they have the focus.
+pub view CardScreen(code: Str, children: view()) {
   live reading = reading_of(code)
 
   match @reading {
-    :accepted(puzzle) => <Card puzzle={puzzle}/>
-    :refused(why) => <Forgery why={why}/>
+    :accepted(puzzle) => <Card puzzle={puzzle}>children()</Card>
+    :refused(why) => {
+      children()
+      <Forgery why={why}/>
+    }
   }
 }
 
@@ -42,7 +46,7 @@ fn command(id: Press, keys: Str) -> Command<Press> {
   Command { id, label: keys, keys: shortcuts.Keys(keys) }
 }
 
-view Card(puzzle: Puzzle) {
+view Card(puzzle: Puzzle, children: view()) {
   live work = solving(puzzle)
   live commands = commands_for(puzzle.sum.letters())
   var listener = shortcuts.Listener()
@@ -55,37 +59,40 @@ view Card(puzzle: Puzzle) {
     }
   }
 
-  <main
-    class="tablecloth"
+  // The tabindex keeps the focus in here after a click on something that can't take it.
+  <div
+    class="within-earshot"
     tabindex="-1"
-    autofocus
     on.keydown={if @listener.press(event, @commands) is some(press) { run(press) }}
   >
-    <article class="puzzle-card">
-      <h2>"A sum for a friend"</h2>
-      <p class="terms">
-        "Each letter stands for a different digit, and no number begins with zero. "
-        "The office certifies that there is exactly one solution."
-      </p>
-      <StackedSum work={@work}/>
-      <p class="progress" role="status">{progress(@work.attempt, @work.chosen)}</p>
-      if @work.attempt.is_solved() { <Reward/> } else { <Keypad work={@work}/> }
-      <div class="tools">
-        if not @work.attempt.is_solved() {
-          <button class="ghost" on.click={@work.erase()}>
-            <Icon name={icons.eraser}/>"Rub out"
+    children()
+    <main class="tablecloth" tabindex="-1" autofocus>
+      <article class="puzzle-card">
+        <h2>"A sum for a friend"</h2>
+        <p class="terms">
+          "Each letter stands for a different digit, and no number begins with zero. "
+          "The office certifies that there is exactly one solution."
+        </p>
+        <StackedSum work={@work}/>
+        <p class="progress" role="status">{progress(@work.attempt, @work.chosen)}</p>
+        if @work.attempt.is_solved() { <Reward/> } else { <Keypad work={@work}/> }
+        <div class="tools">
+          if not @work.attempt.is_solved() {
+            <button class="ghost" on.click={@work.erase()}>
+              <Icon name={icons.eraser}/>"Rub out"
+            </button>
+            <button class="ghost" on.click={@work.reveal_one()}>
+              <Icon name={icons.lightbulb}/>"Reveal a letter"
+            </button>
+          }
+          <button class="ghost" on.click={@work.start_again()}>
+            <Icon name={icons.rotate_ccw}/>"Start again"
           </button>
-          <button class="ghost" on.click={@work.reveal_one()}>
-            <Icon name={icons.lightbulb}/>"Reveal a letter"
-          </button>
-        }
-        <button class="ghost" on.click={@work.start_again()}>
-          <Icon name={icons.rotate_ccw}/>"Start again"
-        </button>
-      </div>
-    </article>
-    <Sharing code={card.code_for(puzzle.sum)}/>
-  </main>
+        </div>
+      </article>
+      <Sharing code={card.code_for(puzzle.sum)}/>
+    </main>
+  </div>
 }
 
 fn progress(attempt: Attempt, chosen: Letter) -> Text {

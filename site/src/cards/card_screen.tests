@@ -70,12 +70,15 @@ test "a letter can be typed as the capital that the card shows" {
   expect boxes(tab) == "S9END7MOREMONEY"
 }
 
-test "a friend can read the rules and then go on typing" {
+test "a friend can read the rules or click on the title, and then go on typing" {
   tab = open_money()
   tab.click("Rules")
   tab.click("Understood")
   type_keys(tab, "s9")
   expect boxes(tab) == "S9ENDMOREMONEY"
+  tab.click(css("h1"))
+  type_keys(tab, "d7")
+  expect boxes(tab) == "S9END7MOREMONEY"
 }
 
 test "a card can be worked on when the browser won't save" {
