@@ -1,4 +1,4 @@
-import test_tabs { css, open_tab, wait }
+import test_tabs { css, open_blank_tab, open_tab, wait }
 import ./office/helpers { audit, open_trolley_four, pick, written }
 
 with test_tabs
@@ -49,4 +49,16 @@ test "today's trolley is the one that the page opens with" {
   tab.click("Trolleys")
   tab.click(css("dialog .row button:last-child"))
   expect tab.texts(css(".trolley h2")) == todays and todays != ["Trolley No. 4"]
+}
+
+test "a page that's left open overnight offers the new day's trolley" {
+  set_time_limit(120s)
+  tab = open_blank_tab()
+  tab.set_time_zone("UTC")
+  tab.visit("/")
+  expect tab.is_visible("Trolley No. 60")
+  wait(24h)
+  tab.click("Trolleys")
+  tab.click(css("dialog .row button:last-child"))
+  expect tab.texts(css(".trolley h2")) == ["Trolley No. 61"]
 }
