@@ -1,4 +1,4 @@
-import test_tabs { css, open_blank_tab, open_tab, wait }
+import test_tabs { becomes_true, css, open_blank_tab, open_tab, wait }
 import ./office/helpers { audit, open_trolley_four, pick, written }
 
 with test_tabs
@@ -61,4 +61,26 @@ test "a page that's left open overnight offers the new day's trolley" {
   tab.click("Trolleys")
   tab.click(css("dialog .row button:last-child"))
   expect tab.texts(css(".trolley h2")) == ["Trolley No. 61"]
+}
+
+// The clock starts just after 09:00 UTC on the sixtieth day of play. The dialog is opened two
+// minutes before some hour, which may be midnight, and is left open until just after it.
+test "\"Today's\" is the date's trolley at any time, and midnight doesn't end the game in hand" {
+  set_time_limit(120s)
+  (zone, first_hour) = each(("UTC", 9), ("Pacific/Honolulu", -1), ("Asia/Tokyo", 18))
+  tab = open_blank_tab()
+  tab.set_time_zone(zone)
+  tab.visit("/")
+  in_hand = tab.texts(css(".trolley h2"))
+  var hour = first_hour
+  for hours in List.filled(25, 1) + [24 * 7, 24 * 365] {
+    wait(1h * hours - 2m)
+    hour += hours
+    tab.click("Trolleys")
+    expect tab.is_visible("Today’s, No. {60 + (hour - 1).floor_div(24)}")
+    wait(2m)
+    expect becomes_true(2s, () => tab.is_visible("Today’s, No. {60 + hour.floor_div(24)}"))
+    tab.click("Cancel")
+    expect tab.texts(css(".trolley h2")) == in_hand
+  }
 }
