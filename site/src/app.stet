@@ -1,6 +1,5 @@
 // The frame of the page, and the choice of screen. Each address is a query string, so that the page
 // works from any folder of any static host.
-import locale
 import router
 import site
 import widgets/toasts
@@ -9,8 +8,8 @@ import ./cards/card_screen { CardScreen }
 import ./cards/collection
 import ./dialogs { Rules, TrolleyChooser }
 import ./office/office { Office }
-import ./rules/calendar
 import ./rules/trolley { TrolleyNumber }
+import ./today
 
 const config = site.Config { base: "./" }
 
@@ -18,7 +17,7 @@ type Screen = office(TrolleyNumber) | card(code: Text) | card_box
 type OpenDialog = trolleys | rules
 
 // This is read once, so that midnight doesn't take a trolley away in the middle of a game.
-var todays_number = locale.local_date(Clock.now()).map(calendar.trolley_for) else 1
+var opening_number = today.trolley_number()
 
 // This is where the link to the office goes back to.
 var latest_number: TrolleyNumber? = none
@@ -28,7 +27,7 @@ live screen: Screen = if router.query("card") is some(code) {
 } else if router.query("box") is not none {
   :card_box
 } else {
-  :office(asked_number() else @todays_number)
+  :office(asked_number() else @opening_number)
 }
 
 fn asked_number() -> TrolleyNumber? { TrolleyNumber.of(try router.query("trolley")?.to_int()) }
@@ -59,7 +58,7 @@ view Masthead() {
     <h1>"Sums " <small>"for the"</small> " Cake Trolley"</h1>
     <nav>
       <a
-        href="?trolley={@latest_number else @todays_number}"
+        href="?trolley={@latest_number else @opening_number}"
         aria-current={if @screen is :office(_) { "page" }}
       >
         "The office"
@@ -72,7 +71,7 @@ view Masthead() {
     </nav>
   </header>
   match @open {
-    some(:trolleys) => <TrolleyChooser todays_number={@todays_number} on.close={@open = none}/>
+    some(:trolleys) => <TrolleyChooser on.close={@open = none}/>
     some(:rules) => <Rules on.close={@open = none}/>
     none => {}
   }

@@ -2,9 +2,19 @@
 import router
 import widgets/dialog { Dialog }
 import ./rules/trolley { TrolleyNumber, last_number }
+import ./today
 
-pub view TrolleyChooser(todays_number: TrolleyNumber, on.close) {
+pub view TrolleyChooser(on.close) {
   var typed: TrolleyNumber? = none
+  var todays_number = today.trolley_number()
+
+  // One long sleep until midnight would run late on a device that has been asleep itself.
+  task follow_the_date {
+    loop {
+      await sleep(1s)
+      @todays_number = today.trolley_number()
+    }
+  }
 
   fn wheel_in(number: Int) {
     router.push("?trolley={number}")
@@ -20,7 +30,7 @@ pub view TrolleyChooser(todays_number: TrolleyNumber, on.close) {
       <button class="primary" on.click={wheel_in(1 + Random.below(last_number))}>
         "Surprise me"
       </button>
-      <button on.click={wheel_in(todays_number)}>"Today’s, No. {todays_number}"</button>
+      <button on.click={wheel_in(@todays_number)}>"Today’s, No. {@todays_number}"</button>
     </div>
     <form on.submit={if @typed is some(number) { wheel_in(number) }}>
       <label>
