@@ -19,6 +19,20 @@ It's written in Stet, whose pages are experimental. It has only been tried in Ch
     stet prove          # proves the claims
     stet release        # writes a static site to site/dist
 
+## Questions for the owner
+
+1. **Should a tick wait for its carry?** While a column on a card is unfinished or wrong, the next
+   gets a tick if either carry would do. On SEND + MORE = MONEY, D = 2, E = 5, N = 6 and R = 8 tick
+   the tens, though 2 + 5 carries nothing. It turns to a cross at Y = 7. The alternative is no mark
+   until the carry is known, which gives less help to someone who starts from the left.
+2. **Should a mistyped letter stop the next digit?** A letter that isn't on the card is ignored, so
+   the digit after it replaces that of the letter that's still highlighted. It could be dropped.
+3. **Should unsaved work last for the whole visit?** If the browser won't save, the page says so and
+   play goes on. But a trolley's day book, or a card's digits, go as soon as you leave that screen,
+   even to see the card that you've just won. They could be kept until the tab is closed.
+4. **May the specimen give a gateau away?** SEND + MORE = MONEY is shown beside the empty slip, and
+   is a gateau on 40 trolleys, of which 810 is the first. Another specimen would change no deal.
+
 ## The rules that it keeps
 
 "Solution" is defined once, by `solves` in [sum.stet](site/src/rules/sum.stet), as ordinary addition
@@ -72,13 +86,19 @@ end, but not to be quick, and no call is proved free of panics. The page's views
 are outside them. Two facts that they use are worked out by the build: that the vocabulary has no
 repeats, and that the house puzzle is unique and made from it.
 
+All 99,999 trolleys have been dealt once, by a native build of the dealer, and none panicked.
+
 ### Only tested
 
 - That a number always deals the same trolley. 109 of them are
   [pinned](site/src/rules/golden/trolleys.txt), with the whole vocabulary.
 - The ways left under the other columns, which are compared with a brute-force model, and that the
   working strikes out the digits that it should.
-- That a wrong column on a card gets a cross and a right one a tick, and which letter is revealed.
+- That a column on a card gets a tick if it adds up and a cross if it doesn't, with either carry
+  allowed where that isn't settled (question 1). Which letter is revealed, and that its digit is right.
+- That a typed digit goes to the letter that was typed last, in either case and wherever the focus
+  is, unless a dialog is open. Runs of typing are compared with a plain model.
+- That "Today's" trolley goes by the player's date, however long the page has been open.
 - Which line of the slip a word goes on, the order of the day book, the totals on the plate, and
   which words of a hint are given away.
 - That the page takes a hearing to its end, saves just the sums that were stamped, files each card
@@ -94,6 +114,10 @@ The animations have no tests.
 - A trolley has one of each word, so TWO + TWO can't be stacked.
 - Changing the slip during an audit withdraws it, and it earns nothing. If you leave for another
   screen, the audit finishes and pays as usual.
+- The receipt opens two seconds after the top shelf is cleared, unless you've changed the slip or
+  left by then. Dot has a button for it either way.
+- A page keeps the trolley of the day that it was opened on, so midnight doesn't end a game. The new
+  day's is under Trolleys, or comes with the next visit.
 - No verdict is saved or put in a link. Sums are audited again when they're read, and a card whose
   sum isn't unique, or has a word from outside the vocabulary, is refused.
 - A trolley is dealt by searching, which takes about 0.2 seconds on a desktop. The slowest of the first
