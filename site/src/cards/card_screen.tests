@@ -62,6 +62,40 @@ test "columns are marked, work is kept, and the answer earns the gateau" {
   expect boxes(tab) == "SENDMOREMONEY"
 }
 
+// The marks as they stand on the card, with the units on the right.
+fn marks(tab: BrowserTab) -> Text {
+  List
+    .filled_by(5, at => {
+      mark = ".mark:nth-child({at + 1})"
+      if tab.is_visible(css("{mark}.balances")) { return "✓" }
+      if tab.is_visible(css("{mark}.wrong")) { "✗" } else { "·" }
+    })
+    .join("")
+}
+
+test "a column is ticked only if it adds up with a carry that it may be given" {
+  (keys, expected) = each(
+    // 2 + 5 carries nothing whatever Y is, and 7 + 5 carries one.
+    ("d2e5n6r8", "···✗·"),
+    ("d2e5n6r8y3", "···✗✗"),
+    ("d7e5n6r8", "···✓·"),
+    ("d7e5n6r9", "···✗·"),
+    // A blank above the line may pass on either carry.
+    ("e5n6r8", "···✓·"),
+    ("e5n6r9", "···✓·"),
+    ("m1", "✓····"),
+    ("m1s2", "✗····"),
+    ("m1s2s9", "✓····"),
+    // The tens make nine, and pass on what they're given.
+    ("e5n6r3o0", "··✓✗·"),
+    ("e5n6r3o0d7", "··✓✗·"),
+    ("e5n6r3o0d7d2", "··✗✗·"),
+  )
+  tab = open_money()
+  type_keys(tab, keys)
+  expect marks(tab) == expected
+}
+
 test "a letter can be typed as the capital that the card shows" {
   tab = open_money()
   type_keys(tab, "d7")
