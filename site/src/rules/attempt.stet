@@ -3,7 +3,7 @@ import ./key { Digit, Key }
 import ./puzzle { Puzzle }
 import ./steps { carries_are_nought_or_one, goes_on_from, owed }
 import ./sum { solves }
-import ./word { Letter }
+import ./word { Letter, Word }
 
 pub type Attempt { pub readonly puzzle: Puzzle, pub readonly key: Key }
   // Only the sum's own letters have digits, and no number begins with zero.
@@ -69,6 +69,17 @@ pub type Mark = open | balances | wrong
 pub fn Attempt.marks(self) -> List<Mark> {
   claim result.size == @puzzle.sum.width()
 
+  // A column is marked once its letters are filled, and gets a tick just if it adds up with a carry
+  // that it may be given.
+  claim every column, mark in result { mark == @mark_due(column) }
+
+  // Where no digit is missing above the line, from the units on, a mark agrees with plain addition.
+  claim every column, mark in result {
+    if mark != :open and @plain_carry(column) is some(carry) {
+      (mark == :balances) == @adds_up(column, carry)
+    }
+  }
+
   // Digits that are right never get a cross.
   claim if @is_right_so_far() { not result.has(:wrong) }
 
@@ -84,6 +95,62 @@ pub fn Attempt.marks(self) -> List<Mark> {
   }
 
   marks
+}
+
+spec fn Attempt.mark_due(self, column: Size) -> Mark {
+  if @above_line(column) is none or @digit_in(@puzzle.sum.total, column) is none { return :open }
+  if any carry in 0..=1 { @may_be_given(column, carry) and @adds_up(column, carry) } {
+    :balances
+  } else {
+    :wrong
+  }
+}
+
+// Nothing may be carried out of the last column.
+spec fn Attempt.adds_up(self, column: Size, carry: Int) -> Bool {
+  added = @above_line(column) else return false
+  @digit_in(@puzzle.sum.total, column) is some(below)
+    and (added + carry == below
+      or (added + carry == below + 10 and column + 1 < @puzzle.sum.width()))
+}
+
+spec fn Attempt.may_be_given(self, column: Size, carry: Int) -> Bool {
+  if column == 0 { return carry == 0 }
+  right = column - 1
+  added = @above_line(right) else return carry == 0 or carry == 1
+
+  // A ticked column passes on the carry that comes of its adding up.
+  for_nothing = @may_be_given(right, 0) and @adds_up(right, 0)
+  for_one = @may_be_given(right, 1) and @adds_up(right, 1)
+  if for_nothing or for_one {
+    return carry == (if for_one { added + 1 } else { added }) / 10
+  }
+
+  // Any other goes by its two digits above the line.
+  if added >= 10 {
+    carry == 1
+  } else if added <= 8 {
+    carry == 0
+  } else {
+    @may_be_given(right, carry)
+  }
+}
+
+// What plain addition carries into a column, unless a digit above the line is blank on the way.
+spec fn Attempt.plain_carry(self, column: Size) -> Int? {
+  if column == 0 { return 0 }
+  ((try @above_line(column - 1)) + (try @plain_carry(column - 1))) / 10
+}
+
+// The total of a column's two digits above the line, unless one is blank.
+spec fn Attempt.above_line(self, column: Size) -> Int? {
+  (try @digit_in(@puzzle.sum.upper, column)) + (try @digit_in(@puzzle.sum.lower, column))
+}
+
+// A word that's too short to reach the column counts as 0.
+spec fn Attempt.digit_in(self, spelled: Word, column: Size) -> Digit? {
+  letter = spelled.letter_in(column) else return 0
+  @key.digits[letter]
 }
 
 spec fn Attempt.is_right_so_far(self) -> Bool { goes_on_from(@puzzle.answer, @key) }
