@@ -21,10 +21,6 @@ It's written in Stet, whose pages are experimental. It has only been tried in Ch
 
 ## Questions for the owner
 
-1. **Should a tick wait for its carry?** While a column on a card is unfinished or wrong, the next
-   gets a tick if either carry would do. On SEND + MORE = MONEY, D = 2, E = 5, N = 6 and R = 8 tick
-   the tens, though 2 + 5 carries nothing. It turns to a cross at Y = 7. The alternative is no mark
-   until the carry is known, which gives less help to someone who starts from the left.
 2. **Should a mistyped letter stop the next digit?** A letter that isn't on the card is ignored, so
    the digit after it replaces that of the letter that's still highlighted. It could be dropped.
 3. **Should unsaved work last for the whole visit?** If the browser won't save, the page says so and
@@ -37,6 +33,22 @@ It's written in Stet, whose pages are experimental. It has only been tried in Ch
 
 "Solution" is defined once, by `solves` in [sum.stet](site/src/rules/sum.stet), as ordinary addition
 of the numbers that the words spell.
+
+### The marks on a card
+
+A column is marked as soon as its own letters are filled. It gets a tick if it adds up with a carry
+that it may be given, and otherwise a cross.
+
+- Nothing is carried into the units, and nothing may be carried out of the last column.
+- A ticked column passes on the carry that comes of its adding up.
+- A column that's unfinished or crossed goes by its two digits above the line, where a word too short
+  to reach it counts as 0. Ten or more carries one, and eight or less carries nothing. Exactly nine
+  passes on the carry that it was given, or either carry if it may be given either.
+- If a digit above the line is blank, that column may pass on either carry.
+
+**The marks look no further.** They don't ask which digits are left for the blank letters, or what a
+column further left needs. So a tick doesn't say that its digits are the answer's, and it can turn to
+a cross as the columns to its right are filled in.
 
 ### Proved
 
@@ -77,6 +89,9 @@ The cards:
 - A card is the sum in its link. A link opens just if it spells a unique sum of words from the
   vocabulary, so every gateau from every trolley makes a link that opens.
 - A card's sum has exactly one solution, and an attempt counts as solved just if it's that one.
+- **A filled column gets a tick just if it adds up with a carry that it may be given,** and otherwise
+  a cross. An unfinished one has no mark. Where no digit is missing above the line, from the units
+  up to a column, its mark agrees with plain addition.
 - A friend's digits read back as they were saved, and get no cross while all of them are right.
 
 ### Where the proofs stop
@@ -94,8 +109,8 @@ All 99,999 trolleys have been dealt once, by a native build of the dealer, and n
   [pinned](site/src/rules/golden/trolleys.txt), with the whole vocabulary.
 - The ways left under the other columns, which are compared with a brute-force model, and that the
   working strikes out the digits that it should.
-- That a column on a card gets a tick if it adds up and a cross if it doesn't, with either carry
-  allowed where that isn't settled (question 1). Which letter is revealed, and that its digit is right.
+- That a card draws each mark under its own column. Which letter is revealed, and that its digit is
+  right.
 - That a typed digit goes to the letter that was typed last, in either case and wherever the focus
   is, unless a dialog is open. Runs of typing are compared with a plain model.
 - That "Today's" trolley goes by the player's date, however long the page has been open.

@@ -64,8 +64,7 @@ pub fn Attempt.reveal_one(edit self) -> Letter? {
 
 pub type Mark = open | balances | wrong
 
-// Marks each column, with the units first. The carry out of an open or a wrong column could be 0 or
-// 1, so the next column gets the benefit of the doubt.
+// Marks each column, with the units first.
 pub fn Attempt.marks(self) -> List<Mark> {
   claim result.size == @puzzle.sum.width()
 
@@ -78,6 +77,8 @@ pub fn Attempt.marks(self) -> List<Mark> {
     if mark != :open and @plain_carry(column) is some(carry) {
       (mark == :balances) == @adds_up(column, carry)
     }
+  } by {
+    only_the_plain_carry_may_be_given(self, column)
   }
 
   // Digits that are right never get a cross.
@@ -85,13 +86,15 @@ pub fn Attempt.marks(self) -> List<Mark> {
 
   var marks = List<Mark>(), carries: List<u8> = [0]
   for column in 0..@puzzle.sum.width() {
+    invariant every done, mark in marks { mark == @mark_due(done) }
+    invariant @may_be_given_just(column, carries)
     invariant if @is_right_so_far() { not marks.has(:wrong) and @has_true_carry(carries, column) }
 
     proof carries_are_nought_or_one(@puzzle.sum, @puzzle.answer, column + 1)
     carried = @carries_out_of(column, carries)
     is_open = steps.blank_letter(@puzzle.sum, column, @key) is not none
     marks.push(if is_open { :open } else if carried.is_empty() { :wrong } else { :balances })
-    carries = if carried.is_empty() { [0, 1] } else { carried }
+    carries = if carried.is_empty() { @carries_past(column, carries) } else { carried }
   }
 
   marks
@@ -136,10 +139,27 @@ spec fn Attempt.may_be_given(self, column: Size, carry: Int) -> Bool {
   }
 }
 
+spec fn Attempt.may_be_given_just(self, column: Size, carries: [u8]) -> Bool {
+  (every carry in carries { carry <= 1 })
+    and carries.has(0) == @may_be_given(column, 0)
+    and carries.has(1) == @may_be_given(column, 1)
+    and not carries.is_empty()
+}
+
 // What plain addition carries into a column, unless a digit above the line is blank on the way.
 spec fn Attempt.plain_carry(self, column: Size) -> Int? {
   if column == 0 { return 0 }
   ((try @above_line(column - 1)) + (try @plain_carry(column - 1))) / 10
+}
+
+proof fn only_the_plain_carry_may_be_given(attempt: Attempt, column: Size) {
+  claim if attempt.plain_carry(column) is some(plain) {
+    0 <= plain <= 1
+      and attempt.may_be_given(column, 0) == (plain == 0)
+      and attempt.may_be_given(column, 1) == (plain == 1)
+  }
+
+  if column > 0 { only_the_plain_carry_may_be_given(attempt, column - 1) }
 }
 
 // The total of a column's two digits above the line, unless one is blank.
@@ -169,10 +189,23 @@ fn Attempt.carries_out_of(self, column: Size, carries_in: [u8]) -> List<u8> {
     @has_true_carry(result, column + 1)
   }
 
+  claim if @may_be_given_just(column, carries_in) {
+    if @mark_due(column) == :balances {
+      @may_be_given_just(column + 1, result)
+    } else {
+      result.is_empty()
+    }
+  }
+
   sum = @puzzle.sum
   if steps.blank_letter(sum, column, @key) is not none { return [] }
   var carried = List<u8>()
-  for carry in carries_in {
+  for at, carry in carries_in {
+    invariant if @may_be_given_just(column, carries_in) {
+      (every out in carried { out <= 1 and @may_be_given(column + 1, out) })
+        and carried.is_empty() == every given in carries_in[..at] { not @adds_up(column, given) }
+    }
+
     carry_out = steps.add_column(sum, column, carry, @key) else continue
 
     // The last column has nowhere to carry to.
@@ -180,6 +213,16 @@ fn Attempt.carries_out_of(self, column: Size, carries_in: [u8]) -> List<u8> {
   }
 
   carried
+}
+
+// What an open or a wrong column may pass on. It goes by the two digits above the line alone.
+fn Attempt.carries_past(self, column: Size, carries_in: [u8]) -> List<u8> {
+  claim if @may_be_given_just(column, carries_in) and @mark_due(column) != :balances {
+    @may_be_given_just(column + 1, result)
+  }
+
+  added = steps.addends_in(@puzzle.sum, column, @key) else return [0, 1]
+  carries_in.map(carry => u8((added + carry) / 10))
 }
 
 // The saved form has a character for each of the sum's letters: its digit, or a dash.

@@ -40,6 +40,13 @@ pub fn add_column(sum: Sum, column: Size, carry: Int, key: Key) -> Int? {
   if added % 10 == digit_in(sum.total, column, key) { added / 10 } else { none }
 }
 
+// The total of a column's digits above the line, or none if one of them is blank.
+pub fn addends_in(sum: Sum, column: Size, key: Key) -> Int? {
+  if sum.upper.letter_in(column) is some(letter) and key.digits[letter] is none { return none }
+  if sum.lower.letter_in(column) is some(letter) and key.digits[letter] is none { return none }
+  digit_in(sum.upper, column, key) + digit_in(sum.lower, column, key)
+}
+
 // A word that's too short to reach a column adds nothing to it.
 fn digit_in(spelled: Word, column: Size, key: Key) -> Digit {
   letter = spelled.letter_in(column) else return 0
