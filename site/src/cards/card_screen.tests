@@ -104,6 +104,48 @@ test "a letter can be typed as the capital that the card shows" {
   expect boxes(tab) == "S9END7MOREMONEY"
 }
 
+fn highlighted(tab: BrowserTab) -> Text { tab.texts(css(".box[aria-pressed=true] b")).join("") }
+
+fn progress_line(tab: BrowserTab) -> Text { tab.texts(css(".progress")).join("") }
+
+test "a letter that isn't on the card leaves no letter chosen, until one that is" {
+  tab = open_money()
+  type_keys(tab, "d7w5")
+  expect boxes(tab) == "SEND7MOREMONEY"
+  tab.press("backspace")
+  expect boxes(tab) == "SEND7MOREMONEY" and highlighted(tab) == ""
+  expect progress_line(tab) == "There’s no W on this card. Pick another letter."
+  type_keys(tab, "e5")
+  expect boxes(tab) == "SE5ND7MORE5MONE5Y" and highlighted(tab) == "EEE"
+  expect progress_line(tab) == "Choose a digit for E, or pick another letter."
+}
+
+test "after a stray letter, the keypad and Rub out do nothing, and a letter can be revealed" {
+  tab = open_money()
+  type_keys(tab, "d7")
+  tab.press("shift+q")
+  expect tab.count(css(".digit:disabled")) == 10
+  tab.click("Rub out")
+  expect boxes(tab) == "SEND7MOREMONEY"
+  tab.click("Reveal a letter")
+  expect boxes(tab) == "SE5ND7MORE5MONE5Y" and highlighted(tab) == "EEE"
+}
+
+test "a stray letter is named even if a column has a cross, and Start again chooses the first" {
+  tab = open_money()
+  type_keys(tab, "d7e5y3z")
+  expect marks(tab) == "····✗"
+  expect progress_line(tab) == "There’s no Z on this card. Pick another letter."
+  tab.click("Start again")
+  expect boxes(tab) == "SENDMOREMONEY" and highlighted(tab) == "D"
+}
+
+test "a solved card ignores a stray letter" {
+  tab = open_money()
+  type_keys(tab, "d7e5y2n6r8o0s9m1w")
+  expect progress_line(tab) == "It balances. The gateau is yours." and highlighted(tab) == "MM"
+}
+
 test "a friend can read the rules or click on the title, and then go on typing" {
   tab = open_money()
   tab.click("Rules")
