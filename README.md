@@ -21,8 +21,6 @@ It's written in Stet, whose pages are experimental. It has only been tried in Ch
 
 ## Questions for the owner
 
-2. **Should a mistyped letter stop the next digit?** A letter that isn't on the card is ignored, so
-   the digit after it replaces that of the letter that's still highlighted. It could be dropped.
 3. **Should unsaved work last for the whole visit?** If the browser won't save, the page says so and
    play goes on. But a trolley's day book, or a card's digits, go as soon as you leave that screen,
    even to see the card that you've just won. They could be kept until the tab is closed.
@@ -49,6 +47,12 @@ that it may be given, and otherwise a cross.
 **The marks look no further.** They don't ask which digits are left for the blank letters, or what a
 column further left needs. So a tick doesn't say that its digits are the answer's, and it can turn to
 a cross as the columns to its right are filled in.
+
+### Typing on a card
+
+A letter from A to Z that isn't on the card leaves no letter chosen, and the card says so. **No digit
+is then written or rubbed out** until a letter of the card is typed, tapped or revealed. Start again
+always chooses the letter that the card opens with. A solved card ignores a stray letter.
 
 ### Proved
 
@@ -111,8 +115,9 @@ All 99,999 trolleys have been dealt once, by a native build of the dealer, and n
   working strikes out the digits that it should.
 - That a card draws each mark under its own column. Which letter is revealed, and that its digit is
   right.
-- That a typed digit goes to the letter that was typed last, in either case and wherever the focus
-  is, unless a dialog is open. Runs of typing are compared with a plain model.
+- That a digit goes to the letter that was chosen last, and nowhere after a stray letter. That's in
+  either case and wherever the focus is, unless a dialog is open. Runs of typing and tapping are
+  compared with a plain model.
 - That "Today's" trolley goes by the player's date, however long the page has been open.
 - Which line of the slip a word goes on, the order of the day book, the totals on the plate, and
   which words of a hint are given away.

@@ -49,14 +49,16 @@ view Box(work: solving, letter: Letter) {
 }
 
 pub view Keypad(work: solving) {
-  <div class="keypad" role="group" aria-label="Digit for {letter_name(work.chosen)}">
+  live label = if work.chosen is some(letter) { "Digit for {letter_name(letter)}" } else { "Digits" }
+
+  <div class="keypad" role="group" aria-label={@label}>
     for digit in 0..=9 {
       holder = work.attempt.key.holders[digit].map(letter_name)
       <button
         class="plain digit"
         class.taken={holder is not none}
         aria-label={if holder is some(name) { "{digit}, taken by {name}" } else { "{digit}" }}
-        disabled={not work.attempt.may_write(work.chosen, Digit(digit))}
+        disabled={not work.attempt.may_write(work.named, Digit(digit))}
         on.click={work.write(Digit(digit))}
       >
         <b>{digit}</b><small>{holder else ""}</small>

@@ -8,7 +8,7 @@ import ../rules/attempt { Attempt }
 import ../rules/card { Refusal }
 import ../rules/key { Digit }
 import ../rules/puzzle { Puzzle }
-import ../rules/word { Letter, letter_name }
+import ../rules/word { Letter, alphabet_size, letter_name }
 import ../sharing
 import ./card_face { Keypad, StackedSum }
 import ./solving { solving }
@@ -34,6 +34,9 @@ pub view CardScreen(code: Str, children: view()) {
 
 type Press = letter(Letter) | digit(Digit) | erase
 
+// A card hears the letters that aren't on it too, or the next digit would go to the letter before.
+const commands = commands_for(List.filled_by(alphabet_size, it => Letter(it)))
+
 // The card shows capitals, so people type a letter both with Shift and without.
 fn commands_for(letters: [Letter]) -> List<Command<Press>> {
   letters.map(it => command(:letter(it), letter_name(it).lower_ascii()))
@@ -48,7 +51,6 @@ fn command(id: Press, keys: Str) -> Command<Press> {
 
 view Card(puzzle: Puzzle, children: view()) {
   live work = solving(puzzle)
-  live commands = commands_for(puzzle.sum.letters())
   var listener = shortcuts.Listener()
 
   fn run(press: Press) {
@@ -63,7 +65,7 @@ view Card(puzzle: Puzzle, children: view()) {
   <div
     class="within-earshot"
     tabindex="-1"
-    on.keydown={if @listener.press(event, @commands) is some(press) { run(press) }}
+    on.keydown={if @listener.press(event, commands) is some(press) { run(press) }}
   >
     children()
     <main class="tablecloth" tabindex="-1" autofocus>
@@ -74,7 +76,7 @@ view Card(puzzle: Puzzle, children: view()) {
           "The office certifies that there is exactly one solution."
         </p>
         <StackedSum work={@work}/>
-        <p class="progress" role="status">{progress(@work.attempt, @work.chosen)}</p>
+        <p class="progress" role="status">{progress(@work.attempt, @work.named)}</p>
         if @work.attempt.is_solved() { <Reward/> } else { <Keypad work={@work}/> }
         <div class="tools">
           if not @work.attempt.is_solved() {
@@ -95,11 +97,15 @@ view Card(puzzle: Puzzle, children: view()) {
   </div>
 }
 
-fn progress(attempt: Attempt, chosen: Letter) -> Text {
-  name = letter_name(chosen)
+fn progress(attempt: Attempt, named: Letter) -> Text {
+  name = letter_name(named)
   if attempt.is_solved() { return "It balances. The gateau is yours." }
+  if not attempt.puzzle.sum.uses(named) {
+    return "There’s no {name} on this card. Pick another letter."
+  }
+
   if attempt.marks().has(:wrong) { return "A column with a cross doesn’t add up." }
-  if attempt.may_write(chosen, 0) { return "Choose a digit for {name}, or pick another letter." }
+  if attempt.may_write(named, 0) { return "Choose a digit for {name}, or pick another letter." }
   "{name} begins a word, so it can’t be zero."
 }
 

@@ -140,6 +140,18 @@ test "a stray letter is named even if a column has a cross, and Start again choo
   expect boxes(tab) == "SENDMOREMONEY" and highlighted(tab) == "D"
 }
 
+test "typing goes on when a stray letter disables the key that has the focus" {
+  set_time_limit(120s)
+  tab = open_money()
+
+  // This moves the test to Chromium, which takes the focus from a disabled button.
+  _ = tab.bounding_box(css(".keypad"))
+  tab.click("7")
+  tab.press("w")
+  type_keys(tab, "e5")
+  expect boxes(tab) == "SE5ND7MORE5MONE5Y"
+}
+
 test "a solved card ignores a stray letter" {
   tab = open_money()
   type_keys(tab, "d7e5y2n6r8o0s9m1w")
@@ -216,6 +228,17 @@ table MoneyLetter | capital: Str | answer: Digit {
 type StrayLetter = a | b | c | f | g | h | i | j | k | l | p | q | t | u | v | w | x | z
 type Modifier = ctrl | alt | meta
 
+test "no letter is chosen or stray with Ctrl, Alt or Command" {
+  set_time_limit(120s)
+  tab = open_money()
+  for modifier in Modifier.all {
+    for letter in "abcdefghijklmnopqrstuvwxyz".chars {
+      tab.press("{modifier.name}+{letter}")
+      expect highlighted(tab) == "D"
+    }
+  }
+}
+
 table Control | label: Str {
   office      | "The office"
   box         | "Card box (0)"
@@ -227,7 +250,7 @@ table Control | label: Str {
 type Stroke =
   | letter(MoneyLetter, with_shift: Bool)
   | stray(StrayLetter, with_shift: Bool)
-  | shortcut(Modifier, StrayLetter)
+  | shortcut(Modifier)
   | digit(Digit)
   | backspace
   | delete
@@ -283,7 +306,7 @@ test "a digit goes to the letter that was chosen last, and nowhere after a stray
           paper = Paper { ..paper, pencil: none, stray: letter.name.upper_ascii() }
         }
       }
-      :shortcut(modifier, letter) => tab.press("{modifier.name}+{letter.name}")
+      :shortcut(modifier) => tab.press("{modifier.name}+g")
       :digit(digit) => {
         tab.press("{digit}")
         paper.write(digit)

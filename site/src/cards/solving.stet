@@ -9,29 +9,37 @@ import ../rules/word { Letter }
 pub helper solving(puzzle: Puzzle) {
   live saved = storage.slot("card-{card.code_for(puzzle.sum)}", Text(""))
   pub live attempt = Attempt.read(puzzle, @saved.value)
-  pub var chosen: Letter = puzzle.sum.letters()[0]
 
-  pub fn choose(letter: Letter) { @chosen = letter }
+  // The letter that was last typed, tapped or revealed. If it isn't on the card, none is chosen.
+  pub var named: Letter = puzzle.sum.letters()[0]
+  pub live chosen: Letter? = if puzzle.sum.uses(@named) { @named } else { none }
+
+  pub fn choose(letter: Letter) {
+    if puzzle.sum.uses(letter) or not @attempt.is_solved() { @named = letter }
+  }
 
   pub fn write(digit: Digit) {
     var next = copy @attempt
-    next.write(@chosen, digit)
+    next.write(@chosen else return, digit)
     save(next)
   }
 
   pub fn erase() {
     var next = copy @attempt
-    next.erase(@chosen)
+    next.erase(@chosen else return)
     save(next)
   }
 
   pub fn reveal_one() {
     var next = copy @attempt
-    @chosen = next.reveal_one() else return
+    @named = next.reveal_one() else return
     save(next)
   }
 
-  pub fn start_again() { @saved.set("") }
+  pub fn start_again() {
+    @named = puzzle.sum.letters()[0]
+    @saved.set("")
+  }
 
   // A solved card is left alone, so that a stray key can't spoil it.
   fn save(next: Attempt) {
