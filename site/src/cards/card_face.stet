@@ -49,7 +49,11 @@ view Box(work: solving, letter: Letter) {
 }
 
 pub view Keypad(work: solving) {
-  live label = if work.chosen is some(letter) { "Digit for {letter_name(letter)}" } else { "Digits" }
+  live label = if work.chosen is some(letter) {
+    "Digit for {letter_name(letter)}"
+  } else {
+    "Digits"
+  }
 
   <div class="keypad" role="group" aria-label={@label}>
     for digit in 0..=9 {
