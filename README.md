@@ -21,9 +21,6 @@ It's written in Stet, whose pages are experimental. It has only been tried in Ch
 
 ## Questions for the owner
 
-3. **Should unsaved work last for the whole visit?** If the browser won't save, the page says so and
-   play goes on. But a trolley's day book, or a card's digits, go as soon as you leave that screen,
-   even to see the card that you've just won. They could be kept until the tab is closed.
 4. **May the specimen give a gateau away?** SEND + MORE = MONEY is shown beside the empty slip, and
    is a gateau on 40 trolleys, of which 810 is the first. Another specimen would change no deal.
 
@@ -53,6 +50,13 @@ a cross as the columns to its right are filled in.
 A letter from A to Z that isn't on the card leaves no letter chosen, and the card says so. **No digit
 is then written or rubbed out** until a letter of the card is typed, tapped or revealed. Start again
 always chooses the letter that the card opens with. A solved card ignores a stray letter.
+
+### When the browser won't save
+
+**Moving about the page never loses cake, hints or digits.** If storage is full or blocked, the page
+warns, and keeps each trolley's day book and hints, each card's digits and the card box until it's
+closed or reloaded. Once saving works again, the next change to a trolley, a card or the box saves
+all of that one's work, and no other's.
 
 ### Proved
 
@@ -87,6 +91,8 @@ The cake:
 - The day book has every saved sum that can be stacked from its trolley, and no other. So a sum that
   has been saved keeps its cake, whatever else is saved with it.
 - It has no sum twice, even with the two upper words swapped.
+- Joining a saved list of sums or hints with an unsaved one drops nothing from either, and doesn't
+  count again what both have. Holding on to the unsaved list is only tested.
 
 The cards:
 
@@ -123,6 +129,9 @@ All 99,999 trolleys have been dealt once, by a native build of the dealer, and n
   which words of a hint are given away.
 - That the page takes a hearing to its end, saves just the sums that were stamped, files each card
   once, and still reads what earlier visits saved.
+- That unsaved work lasts from screen to screen, and is saved by the next change that can be. Runs of
+  play are compared with a plain model while storage fills and empties, and another tab saves.
+  Blocked storage has no test, and was tried by hand in Chromium.
 - That a printed card shows no digit, tick or cross. That's tried with Chromium's print styles, and
   not on paper.
 - All else that the page draws and says.
@@ -138,6 +147,8 @@ The animations have no tests.
   left by then. Dot has a button for it either way.
 - A page keeps the trolley of the day that it was opened on, so midnight doesn't end a game. The new
   day's is under Trolleys, or comes with the next visit.
+- If another tab saves while this one has unsaved work, their day books, hints and card boxes are
+  joined. Two sets of digits on one card can't be, so this tab keeps its own, and saves them next.
 - No verdict is saved or put in a link. Sums are audited again when they're read, and a card whose
   sum isn't unique, or has a word from outside the vocabulary, is refused.
 - A trolley is dealt by searching, which takes about 0.2 seconds on a desktop. The slowest of the first
@@ -153,6 +164,7 @@ The animations have no tests.
 | rules/ | The game, with no vars or views. Start with sum.stet, audit.stet and trolley.stet |
 | office/ | The main screen. Its state is in sitting.stet |
 | cards/ | The puzzle card and the card box |
+| keeping.stet | Saving, and what's kept when that fails. Every save goes through it |
 | art/ | The staff and the cakes, in SVG |
 
 The page uses Stet's look, icons, dialog, toasts, shortcuts and data_table. It leaves out three parts

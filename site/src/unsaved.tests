@@ -1,7 +1,7 @@
 // Work that the browser wouldn't save lasts until the page is closed or reloaded.
 import json
 import random
-import test_tabs { BrowserTab, css, open_blank_tab, wait }
+import test_tabs { BrowserTab, css, open_blank_tab, open_tab, wait }
 import ./office/helpers { audit, open_trolley_four, pick }
 
 with test_tabs
@@ -49,6 +49,72 @@ test "with storage full, cake, hints and digits outlast a tour, and are saved on
   tab.reload()
   expect day_book(tab) == ["TEN + USE = SEED", "SEED + TEN = NEST", "TEN + USE = LEND"]
   expect tab.texts(css(".whisper")) == ["? + ? = LATER"]
+}
+
+test "an audit that's left for another trolley is paid to its own, whether or not it's saved" {
+  set_time_limit(120s)
+  tab = open_trolley_four()
+  tab.set_storage_full(each(true, false))
+  audit(tab, "TEN USE LEND")
+  tab.click("Clear")
+  pick(tab, "SEED TEN NEST")
+  tab.click("Ring for an audit")
+  wheel_in(tab, 5)
+
+  // The player is back, and takes a hint, either before the stamp comes or after it.
+  wait(each(0s, 3s))
+  expect day_book(tab) == []
+  tab.back()
+  is_full = each(true, false)
+  tab.set_storage_full(is_full)
+  tab.click("Ask Dot for a hint")
+  wait(3s)
+  expect tab.is_visible("Card box (1)")
+  if not is_full { tab.reload() }
+  expect day_book(tab) == ["SEED + TEN = NEST", "TEN + USE = LEND"]
+  expect tab.texts(css(".whisper")) == ["? + ? = LATER"]
+}
+
+test "unsaved work is joined with another tab's, and nothing that both found counts twice" {
+  set_time_limit(120s)
+  tab = open_trolley_four()
+  tab.set_storage_full(true)
+  for words in ["SEED TEN NEST", "SEED LEND LATTE"] { audit(tab, words) }
+  tab.click("Ask Dot for a hint")
+  tab.set_storage_full(false)
+
+  other = open_trolley_four()
+  for words in ["TEN SEED NEST", "TEN USE LEND"] { audit(other, words) }
+  other.click("Ask Dot for a hint")
+  expect day_book(tab) == ["SEED + LEND = LATTE", "TEN + USE = LEND", "TEN + SEED = NEST"]
+  expect tab.texts(css(".whisper")) == ["? + ? = LATER"] and tab.is_visible("Card box (2)")
+
+  audit(tab, "NEST LEND LATER")
+  expect day_book(other) == day_book(tab) and day_book(other).size == 4
+  expect other.texts(css(".whisper")) == ["? + ? = LATER"] and other.is_visible("Card box (3)")
+}
+
+test "a card's unsaved digits stand against another tab's, until they've been saved" {
+  (tab, other) = (open_tab("/?card=SEND-MORE-MONEY"), open_tab("/?card=SEND-MORE-MONEY"))
+  tab.set_storage_full(true)
+  tab.press("7")
+  tab.set_storage_full(false)
+  other.press("3")
+  expect boxes(tab) == "SEND7MOREMONEY" and boxes(other) == "SEND3MOREMONEY"
+  for key in ["y", "2"] { tab.press(key) }
+  expect boxes(other) == "SEND7MOREMONEY2"
+  other.press("4")
+  expect boxes(tab) == "SEND4MOREMONEY2"
+}
+
+test "a save builds on another tab's, even one that this tab hasn't heard of" {
+  tab = open_trolley_four()
+  tab.store(:local, "trolley-4", `{"sums": ["TEN+USE=LEND"]}`, is_heard: false)
+  tab.store(:local, "cards", `{"codes": ["SEND-MORE-MONEY"]}`, is_heard: false)
+  audit(tab, "SEED TEN NEST")
+  expect tab.stored(:local, "trolley-4")
+    == `{"sums":["TEN+USE=LEND","SEED+TEN=NEST"],"whispers":[]}`
+  expect tab.stored(:local, "cards") == `{"codes":["SEND-MORE-MONEY","SEED-TEN-NEST"]}`
 }
 
 // None of these gateaux is the one that Dot hints at, and there are too few to bring the receipt.

@@ -1,6 +1,7 @@
 // The cards that the player has earned, from every trolley.
 import json { Json }
 import storage
+import ../keeping
 import ../rules/card
 import ../rules/puzzle { Puzzle }
 import ../rules/sum { Sum }
@@ -8,17 +9,25 @@ import ../rules/sum { Sum }
 data Saved { codes: List<Text> = [] }
 Saved is Json
 
-live saved = storage.slot("cards", Saved {})
+const key = "cards"
+live stored = storage.slot(key, Saved {})
+live saved = keeping.kept(key, @stored, joined)
 
 // The newest comes first. A saved code is checked just as a link's is.
 pub live puzzles: List<Puzzle> = @saved.value.codes.reversed().filter_map(code => {
   some(card.read(code) catch _ { return none })
 })
 
-pub fn add(sum: Sum) {
-  code = card.code_for(sum)
-  swapped = card.code_for(Sum { ..sum, upper: sum.lower, lower: sum.upper })
-  @saved.change(it => if not it.codes.has(code) and not it.codes.has(swapped) {
-    it.codes.push(copy code)
-  })
+pub fn add(sum: Sum) { @saved.change(it => it.file(card.code_for(sum))) }
+
+// A card is filed once, whichever way up its first two words are.
+fn Saved.file(edit self, code: Text) {
+  [upper, lower, total] = code.split('-').list() else return
+  if not @codes.has(code) and not @codes.has("{lower}-{upper}-{total}") { @codes.push(code) }
+}
+
+fn joined(saved: Saved, unsaved: Saved) -> Saved {
+  var both = copy saved
+  for code in unsaved.codes { both.file(code) }
+  both
 }

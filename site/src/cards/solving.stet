@@ -1,5 +1,6 @@
 // The state of someone's work on one puzzle card.
 import storage
+import ../keeping
 import ../rules/attempt { Attempt }
 import ../rules/card
 import ../rules/key { Digit }
@@ -7,7 +8,11 @@ import ../rules/puzzle { Puzzle }
 import ../rules/word { Letter }
 
 pub helper solving(puzzle: Puzzle) {
-  live saved = storage.slot("card-{card.code_for(puzzle.sum)}", Text(""))
+  live key = "card-{card.code_for(puzzle.sum)}"
+  live stored = storage.slot(@key, Text(""))
+
+  // Two tabs' digits can't be mixed, so this one's stand until they've been saved.
+  live saved = keeping.kept(@key, @stored, (_, unsaved) => copy unsaved)
   pub live attempt = Attempt.read(puzzle, @saved.value)
 
   // The letter that was last typed, tapped or revealed. If it isn't on the card, none is chosen.
@@ -38,11 +43,11 @@ pub helper solving(puzzle: Puzzle) {
 
   pub fn start_again() {
     @named = puzzle.sum.letters()[0]
-    @saved.set("")
+    @saved.change(it => it = "")
   }
 
   // A solved card is left alone, so that a stray key can't spoil it.
   fn save(next: Attempt) {
-    if not @attempt.is_solved() { @saved.set(next.text()) }
+    if not @attempt.is_solved() { @saved.change(it => it = next.text()) }
   }
 }

@@ -2,9 +2,11 @@
 import json { Json }
 import storage
 import ../cards/collection
+import ../keeping
 import ../rules/daybook { Daybook, goal_for }
 import ../rules/desk { Desk }
 import ../rules/hints
+import ../rules/lists
 import ../rules/slip { Line, Slip }
 import ../rules/sum { Sum }
 import ../rules/trolley { Trolley, TrolleyNumber }
@@ -16,9 +18,18 @@ const time_to_admire_the_gateau = 2s
 data Saved { sums: List<Text> = [], whispers: List<Text> = [] }
 Saved is Json
 
+fn joined(saved: Saved, unsaved: Saved) -> Saved {
+  Saved {
+    sums: lists.joined(saved.sums, unsaved.sums),
+    whispers: lists.joined(saved.whispers, unsaved.whispers),
+  }
+}
+
 pub helper sitting(number: TrolleyNumber) {
   pub live trolley = Trolley.deal(number)
-  live saved = storage.slot("trolley-{number}", Saved {})
+  live key = "trolley-{number}"
+  live stored = storage.slot(@key, Saved {})
+  live saved = keeping.kept(@key, @stored, joined)
   pub live book = Daybook.read(@trolley, @saved.value.sums)
   pub live unfound = hints.unfound(@trolley, @book)
   pub live whisper = hints.whisper(@unfound, @saved.value.whispers)

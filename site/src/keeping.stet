@@ -1,0 +1,31 @@
+// All of the player's work is saved through here. What the browser won't save is kept until the
+// page is closed or reloaded, where a slot would only keep it for as long as its screen.
+import json { Json }
+import storage
+
+// The JSON for each key whose latest save failed.
+var unsaved = Map<Text, Text>()
+
+// `stored` is a slot for the same key. It's only read, since a slot whose save has failed stops
+// following storage. If another tab saves while there's unsaved work, `join` makes one of the two.
+pub helper kept<T: Json + Copy + Owned>(key: Str, stored: storage.slot<T>, join: fn(T, T) -> T) {
+  live writer = storage.slot(key, stored.value)
+
+  pub live value: T = if @unsaved.get(key) is some(text) {
+    join(stored.value, json.try_decode<T>(text) else panic("it was encoded by `change`"))
+  } else {
+    stored.value
+  }
+
+  pub fn change(make_change: fn(edit T)) {
+    stored.read_again()
+    var next = copy @value
+    make_change(edit next)
+    @writer.set(next)
+    if @writer.has_failed {
+      @unsaved[key] = json.encode(next)
+    } else {
+      _ = @unsaved.swap_remove(key)
+    }
+  }
+}
