@@ -19,11 +19,6 @@ It's written in Stet, whose pages are experimental. It has only been tried in Ch
     stet prove          # proves the claims
     stet release        # writes a static site to site/dist
 
-## Questions for the owner
-
-4. **May the specimen give a gateau away?** SEND + MORE = MONEY is shown beside the empty slip, and
-   is a gateau on 40 trolleys, of which 810 is the first. Another specimen would change no deal.
-
 ## The rules that it keeps
 
 "Solution" is defined once, by `solves` in [sum.stet](site/src/rules/sum.stet), as ordinary addition
@@ -156,6 +151,8 @@ The animations have no tests.
   every trolley.
 - If the search for a trolley's first sum gives up, it gets the house puzzle, SEND + MORE = MONEY.
   That happens to 6 of the first 12,000.
+- The specimen beside the empty slip is SEND + MORE = MONEY. That gives a gateau away on 40 trolleys
+  in 99,999, of which 810 is the first, and the owner has decided that it does no harm.
 
 ## The code
 
