@@ -25,6 +25,8 @@ pub helper kept<T: Json + Copy + Owned>(key: Str, stored: storage.slot<T>, join:
     if @writer.has_failed {
       @unsaved[key] = json.encode(next)
     } else {
+      // It would hear of the save by itself, but not before the caller goes on.
+      stored.read_again()
       _ = @unsaved.swap_remove(key)
     }
   }

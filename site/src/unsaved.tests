@@ -107,6 +107,19 @@ test "a card's unsaved digits stand against another tab's, until they've been sa
   expect boxes(tab) == "SEND4MOREMONEY2"
 }
 
+test "the third gateau brings the receipt, whether or not it's saved" {
+  set_time_limit(120s)
+  tab = open_trolley_four()
+  tab.set_storage_full(true)
+  for words in ["SEED TEN NEST", "NEST USE LATER"] { audit(tab, words) }
+  open_box(tab)
+  tab.click("The office")
+  tab.set_storage_full(each(true, false))
+  audit(tab, "NEST LEND LATER")
+  wait(2s)
+  expect tab.is_visible("Stay here")
+}
+
 test "a save builds on another tab's, even one that this tab hasn't heard of" {
   tab = open_trolley_four()
   tab.store(:local, "trolley-4", `{"sums": ["TEN+USE=LEND"]}`, is_heard: false)
