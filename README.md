@@ -9,7 +9,7 @@ Three fussy accountants turn the letters into digits, column by column, and stam
 - Three gateaux clear the top shelf, or all of them on a trolley that has fewer. A cherry marks a
   sum that's one word away from a gateau, and Dot the tea lady gives hints.
 - Each gateau comes with a puzzle card. Send its link or print it. A friend solves it by tapping, or
-  by typing a letter and then a digit.
+  by typing a letter and then a digit. It has a grade, a working sheet, and Mr Grudge to ask.
 - There's a trolley for each day, and 99,999 in all. Your progress stays in your browser.
 
 It's written in Stet, whose pages are experimental. It has only been tried in Chromium.
@@ -46,12 +46,60 @@ A letter from A to Z that isn't on the card leaves no letter chosen, and the car
 is then written or rubbed out** until a letter of the card is typed, tapped or revealed. Start again
 always chooses the letter that the card opens with. A solved card ignores a stray letter.
 
+### The working sheet
+
+A card has a row of 0 to 9 for each letter, in the order that they're revealed, and then a row of 0
+and 1 for the carry into each column, from the tens leftwards. Tapping a value strikes it out or
+restores it. A letter that begins a word has 0 struck for good.
+
+- A written letter has only its digit *left*, and its row can't be tapped.
+- A blank letter has left the digits that are neither struck nor taken by another letter.
+- A carry has left whatever isn't struck.
+
+Writing or revealing a struck digit restores it. Ticks and crosses ignore the sheet. A solved card
+takes no strikes or hints. Neither the sheet nor Mr Grudge changes which letter is chosen, and both
+work when none is.
+
+### Asking Mr Grudge
+
+Each press takes the first of these steps that applies. He says what he did and why, and highlights
+the rows and the column concerned, until the card next changes.
+
+1. **Mistake.** He wipes the first row that has a wrong digit written or its true value struck, and
+   doesn't tell the answer.
+2. **Last digit.** He writes in the first blank letter that has one digit left.
+3. **Column.** A *way* makes one column add up from what's left for its letters and its carries in
+   and out, with different digits for different letters. Nothing is carried into the units or out of
+   the last column. He takes the leftmost column with values left that none of its ways uses, and
+   strikes them all.
+4. **Trial.** He goes through the blank letters, fewest digits left first and then in row order,
+   trying each one's digits upwards. He strikes the first that would lead by steps 2 and 3 to a letter
+   with nothing left or a column with no way. He says which digits would follow, and where it fails.
+5. **Long audit.** He strikes the first wrong digit in that order, and admits to a full audit.
+
+**He never strikes out a true value or writes a wrong digit, and his reasons are true of the card as
+it stood. Whatever is written or struck, asking him again and again solves the card.**
+
+### A card's grade and its cake
+
+The grade counts the trials and long audits that Mr Grudge needs to solve the blank card. None is
+**Gentle**, one to five is **Tricky**, and more is **Fiendish**. The card, its printout and the card
+box show it.
+
+A card counts its hints and its reveals. Solving it with neither earns the gateau, with hints alone
+Battenberg, and with any reveal seed cake. **Help once taken always counts,** so Start again clears
+the digits and the strikes but not the counts. This cake doesn't go on the office's plate.
+
+Strikes and counts are saved with the digits. A card that was saved before it had them keeps its
+digits, and has had no help. A link carries no work. A card prints on one page, with a blank sheet
+and no hint.
+
 ### When the browser won't save
 
 **Moving about the page never loses cake, hints or digits.** If storage is full or blocked, the page
-warns, and keeps each trolley's day book and hints, each card's digits and the card box until it's
-closed or reloaded. Once saving works again, the next change to a trolley, a card or the box saves
-all of that one's work, and no other's.
+warns, and keeps each trolley's day book and hints, each card's digits, strikes and counts, and the
+card box until it's closed or reloaded. Once saving works again, the next change to a trolley, a card
+or the box saves all of that one's work, and no other's.
 
 ### Proved
 
