@@ -1,4 +1,7 @@
+import ./attempt { Attempt }
+import ./card
 import ./key { Key }
+import ./sheet { Row, Sheet }
 import ./sum { Sum }
 import ./word { Letter, Word }
 
@@ -13,4 +16,16 @@ pub fn key_of(letters: Str, digits: Str) -> Key {
   var key = Key()
   for at, letter in letters.bytes { key.give(Int(letter) - 'A', Int(digits[at]) - '0') }
   key
+}
+
+pub fn row_of(name: Str) -> Row { :letter(letter_of(name)) }
+
+// The digits are in the order of the sheet's rows, with a dash for a blank.
+pub fn sheet_of(code: Str, digits: Str = "") -> Sheet {
+  Sheet(Attempt.read(card.read(code) catch _ { panic("{code} isn't a card") }, digits))
+}
+
+// What each row has left, such as "7 01234 01".
+pub fn left_on(sheet: Sheet) -> Text {
+  sheet.rows().map(row => sheet.left(row).list().map(digit => "{digit}").join("")).join(" ")
 }

@@ -1,0 +1,31 @@
+// A set of digits. It's kept as bits, since grading a card goes through thousands of them.
+import ./key { Digit }
+
+pub data Values { bits: u16 = 0 }
+
+pub const all_digits = Values { bits: 0b11_1111_1111 }
+pub const both_carries = Values { bits: 0b11 }
+
+pub fn only(digit: Digit) -> Values { Values { bits: u16(1) << digit } }
+
+pub fn Values.has(self, digit: Digit) -> Bool { (@bits >> digit) & 1 == 1 }
+
+pub fn Values.plus(self, other: Values) -> Values { Values { bits: @bits | other.bits } }
+
+pub fn Values.minus(self, other: Values) -> Values { Values { bits: @bits & ~other.bits } }
+
+pub fn Values.is_empty(self) -> Bool { @bits & all_digits.bits == 0 }
+
+// The lowest comes first.
+pub fn Values.list(self) -> List<Digit> {
+  var digits = List<Digit>()
+  for digit in 0..=9 {
+    if @has(digit) { digits.push(digit) }
+  }
+
+  digits
+}
+
+expect only(9).plus(only(0)).list() == [0, 9]
+expect all_digits.minus(both_carries).list() == [2, 3, 4, 5, 6, 7, 8, 9]
+expect only(4).minus(only(4)).is_empty() and not only(9).is_empty()
