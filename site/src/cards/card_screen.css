@@ -14,6 +14,14 @@
   text-align: center;
 }
 
+.entries { display: grid; align-content: start; gap: 10px; }
+
+/* Where there's room, the sheet lies beside the sum. */
+@media screen and (min-width: 980px) {
+  .with-sheet { grid-template-columns: 1fr 380px; column-gap: 32px; width: min(100%, 1000px); }
+  .with-sheet > h2, .with-sheet > p { grid-column: 1 / -1; }
+}
+
 h2 { margin: 0; color: var(--red-ink); font-size: 1.5rem; font-style: italic; }
 p { margin: 0; line-height: 1.3; }
 .terms { color: #5e5345; font-size: 0.95rem; }

@@ -11,6 +11,7 @@ import ../rules/puzzle { Puzzle }
 import ../rules/word { Letter, alphabet_size, letter_name }
 import ../sharing
 import ./card_face { Keypad, StackedSum }
+import ./sheet_view { SheetView }
 import ./solving { solving }
 
 type Reading = accepted(Puzzle) | refused(Refusal)
@@ -69,28 +70,31 @@ view Card(puzzle: Puzzle, children: view()) {
   >
     children()
     <main class="tablecloth" tabindex="-1" autofocus>
-      <article class="puzzle-card">
+      <article class="puzzle-card with-sheet">
         <h2>"A sum for a friend"</h2>
         <p class="terms">
           "Each letter stands for a different digit, and no number begins with zero. "
           "The office certifies that there is exactly one solution."
         </p>
-        <StackedSum work={@work}/>
-        <p class="progress" role="status">{progress(@work.attempt, @work.named)}</p>
-        if @work.attempt.is_solved() { <Reward/> } else { <Keypad work={@work}/> }
-        <div class="tools">
-          if not @work.attempt.is_solved() {
-            <button class="ghost" on.click={@work.erase()}>
-              <Icon name={icons.eraser}/>"Rub out"
+        <div class="entries">
+          <StackedSum work={@work}/>
+          <p class="progress" role="status">{progress(@work.attempt, @work.named)}</p>
+          if @work.attempt.is_solved() { <Reward/> } else { <Keypad work={@work}/> }
+          <div class="tools">
+            if not @work.attempt.is_solved() {
+              <button class="ghost" on.click={@work.erase()}>
+                <Icon name={icons.eraser}/>"Rub out"
+              </button>
+              <button class="ghost" on.click={@work.reveal_one()}>
+                <Icon name={icons.lightbulb}/>"Reveal a letter"
+              </button>
+            }
+            <button class="ghost" on.click={@work.start_again()}>
+              <Icon name={icons.rotate_ccw}/>"Start again"
             </button>
-            <button class="ghost" on.click={@work.reveal_one()}>
-              <Icon name={icons.lightbulb}/>"Reveal a letter"
-            </button>
-          }
-          <button class="ghost" on.click={@work.start_again()}>
-            <Icon name={icons.rotate_ccw}/>"Start again"
-          </button>
+          </div>
         </div>
+        <SheetView work={@work} class="working"/>
       </article>
       <Sharing code={card.code_for(puzzle.sum)}/>
     </main>

@@ -1,16 +1,8 @@
 import test_tabs { BrowserTab, css, open_tab }
 import ../office/helpers { audit, open_trolley_four }
+import ./card_helpers { boxes, highlighted, marks, open_money, progress_line, type_keys }
 
 with test_tabs
-
-fn open_money() -> BrowserTab { open_tab("/?card=SEND-MORE-MONEY") }
-
-// Each letter on the card, followed by its digit if it has one.
-fn boxes(tab: BrowserTab) -> Text { tab.texts(css(".box")).join("").replace(" ", "") }
-
-fn type_keys(tab: BrowserTab, keys: Str) {
-  for key in keys.chars { tab.press("{key}") }
-}
 
 test "a unique sum becomes a card, which a friend opens blank" {
   tab = open_trolley_four()
@@ -62,17 +54,6 @@ test "columns are marked, work is kept, and the answer earns the gateau" {
   expect boxes(tab) == "SENDMOREMONEY"
 }
 
-// The marks as they stand on the card, with the units on the right.
-fn marks(tab: BrowserTab) -> Text {
-  List
-    .filled_by(5, at => {
-      mark = ".mark:nth-child({at + 1})"
-      if tab.is_visible(css("{mark}.balances")) { return "✓" }
-      if tab.is_visible(css("{mark}.wrong")) { "✗" } else { "·" }
-    })
-    .join("")
-}
-
 test "a column is ticked only if it adds up with a carry that it may be given" {
   (keys, expected) = each(
     // 2 + 5 carries nothing whatever Y is, and 7 + 5 carries one.
@@ -103,10 +84,6 @@ test "a letter can be typed as the capital that the card shows" {
   tab.press("9")
   expect boxes(tab) == "S9END7MOREMONEY"
 }
-
-fn highlighted(tab: BrowserTab) -> Text { tab.texts(css(".box[aria-pressed=true] b")).join("") }
-
-fn progress_line(tab: BrowserTab) -> Text { tab.texts(css(".progress")).join("") }
 
 test "a letter that isn't on the card leaves no letter chosen, until one that is" {
   tab = open_money()
@@ -184,8 +161,10 @@ test "a link to a sum that isn't unique is refused" {
   expect tab.count(css(".word")) == 9
 }
 
+// Every sheet has all ten digits, so it's left out here, and has a printing test of its own.
 fn has_a_digit(tab: BrowserTab) -> Bool {
-  tab.texts(css("body")).join("").bytes.any(byte => byte.is_digit())
+  sheet = tab.texts(css(".sheet")).join("")
+  tab.texts(css("body")).join("").replace(sheet, "").bytes.any(byte => byte.is_digit())
 }
 
 test "a printed card is blank, whether it's wrong, half done or solved" {

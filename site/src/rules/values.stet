@@ -1,7 +1,9 @@
 // A set of digits. It's kept as bits, since grading a card goes through thousands of them.
+import json { Json }
 import ./key { Digit }
 
 pub data Values { bits: u16 = 0 }
+pub Values is Json
 
 pub const all_digits = Values { bits: 0b11_1111_1111 }
 pub const both_carries = Values { bits: 0b11 }
