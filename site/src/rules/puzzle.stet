@@ -1,6 +1,7 @@
 // A sum that has exactly one answer. The only way to get one is from a finished audit.
 import ./audit { Audit }
-import ./key { Key }
+import ./key { Digit, Key }
+import ./steps
 import ./sum { Sum, is_unique, solves }
 
 pub type Puzzle { pub readonly sum: Sum, pub readonly answer: Key }
@@ -13,4 +14,13 @@ pub fn Puzzle.of(audit: Audit) -> Puzzle? {
 
   if audit.answers.size != 1 { return none }
   Puzzle { sum: audit.sum, answer: audit.answers.key_at(0) }
+}
+
+pub fn Puzzle.carry_into(self, column: Size) -> Digit {
+  var carry = 0
+  for right in 0..column {
+    carry = steps.add_column(@sum, right, carry, @answer) else panic("the answer adds up")
+  }
+
+  carry
 }

@@ -117,3 +117,22 @@ pub fn Sheet.reveal_one(edit self) -> Letter? {
   if @written(:letter(letter)) is some(digit) { @restore(:letter(letter), digit) }
   letter
 }
+
+// Rubs out the row's digit, and restores all that isn't struck for good.
+pub fn Sheet.wipe(edit self, row: Row) {
+  @strikes[row.index()] = Values {}
+  if row is :letter(letter) { @attempt.erase(letter) }
+}
+
+// Whether the row has a wrong digit written, or its true value struck.
+pub fn Sheet.is_mistaken(self, row: Row) -> Bool {
+  truth = @true_value(row)
+  if @written(row) is some(digit) { digit != truth } else { @struck(row).has(truth) }
+}
+
+fn Sheet.true_value(self, row: Row) -> Digit {
+  match row {
+    :letter(letter) => @attempt.puzzle.answer.digits[letter] else panic("it's on the card")
+    :carry(into) => @attempt.puzzle.carry_into(into)
+  }
+}

@@ -18,6 +18,12 @@ pub fn Values.minus(self, other: Values) -> Values { Values { bits: @bits & ~oth
 
 pub fn Values.is_empty(self) -> Bool { @bits & all_digits.bits == 0 }
 
+// Its digit, if it has just one.
+pub fn Values.sole(self) -> Digit? {
+  digits = @bits & all_digits.bits
+  if digits.count_ones() == 1 { digits.trailing_zeros() } else { none }
+}
+
 // The lowest comes first.
 pub fn Values.list(self) -> List<Digit> {
   var digits = List<Digit>()
@@ -31,3 +37,4 @@ pub fn Values.list(self) -> List<Digit> {
 expect only(9).plus(only(0)).list() == [0, 9]
 expect all_digits.minus(both_carries).list() == [2, 3, 4, 5, 6, 7, 8, 9]
 expect only(4).minus(only(4)).is_empty() and not only(9).is_empty()
+expect only(7).sole() == 7 and both_carries.sole() is none and Values {}.sole() is none
