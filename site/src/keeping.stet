@@ -3,16 +3,24 @@
 import json { Json }
 import storage
 
-// The JSON for each key whose latest save failed.
-var unsaved = Map<Text, Text>()
+// These are JSON. `shared` is what the browser had saved when the change was made.
+data Unsaved { value: Text, shared: Text }
+
+// There's one for each key whose latest save failed.
+var unsaved = Map<Text, Unsaved>()
+
+fn decoded<T: Json>(text: Str) -> T {
+  json.try_decode<T>(text) else panic("it was encoded by `change`")
+}
 
 // `stored` is a slot for the same key. It's only read, since a slot whose save has failed stops
 // following storage. If another tab saves while there's unsaved work, `join` makes one of the two.
-pub helper kept<T: Json + Copy + Owned>(key: Str, stored: storage.slot<T>, join: fn(T, T) -> T) {
+// It's given what's saved, what's unsaved, and the saved value that they both went on from.
+pub helper kept<T: Json + Copy + Owned>(key: Str, stored: storage.slot<T>, join: fn(T, T, T) -> T) {
   live writer = storage.slot(key, stored.value)
 
-  pub live value: T = if @unsaved.get(key) is some(text) {
-    join(stored.value, json.try_decode<T>(text) else panic("it was encoded by `change`"))
+  pub live value: T = if @unsaved.get(key) is some(work) {
+    join(stored.value, decoded<T>(work.value), decoded<T>(work.shared))
   } else {
     stored.value
   }
@@ -23,7 +31,7 @@ pub helper kept<T: Json + Copy + Owned>(key: Str, stored: storage.slot<T>, join:
     make_change(edit next)
     @writer.set(next)
     if @writer.has_failed {
-      @unsaved[key] = json.encode(next)
+      @unsaved[key] = Unsaved { value: json.encode(next), shared: json.encode(stored.value) }
     } else {
       // It would hear of the save by itself, but not before the caller goes on.
       stored.read_again()

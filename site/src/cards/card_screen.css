@@ -24,7 +24,7 @@
 
 h2 { margin: 0; color: var(--red-ink); font-size: 1.5rem; font-style: italic; }
 p { margin: 0; line-height: 1.3; }
-.terms { color: #5e5345; font-size: 0.95rem; }
+.terms, .counts { color: #5e5345; font-size: 0.95rem; }
 .progress { font-weight: 700; }
 
 .tools, .sharing, .reward { display: flex; flex-wrap: wrap; justify-content: center; }
@@ -39,6 +39,6 @@ p { margin: 0; line-height: 1.3; }
 }
 
 @media print {
-  .progress, .reward, .tools, .sharing, a { display: none; }
+  .progress, .counts, .reward, .tools, .sharing, a { display: none; }
   .puzzle-card { padding-bottom: 40px; box-shadow: none; }
 }

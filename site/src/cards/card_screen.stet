@@ -6,6 +6,7 @@ import ../art/sprinkles { Sprinkles }
 import ../art/staff { Portrait }
 import ../rules/attempt { Attempt }
 import ../rules/card { Refusal }
+import ../rules/daybook { Cake }
 import ../rules/key { Digit }
 import ../rules/puzzle { Puzzle }
 import ../rules/word { Letter, alphabet_size, letter_name }
@@ -52,6 +53,7 @@ fn command(id: Press, keys: Str) -> Command<Press> {
 
 view Card(puzzle: Puzzle, children: view()) {
   live work = solving(puzzle)
+  live cake = @work.help_taken.cake()
   var listener = shortcuts.Listener()
 
   fn run(press: Press) {
@@ -78,8 +80,8 @@ view Card(puzzle: Puzzle, children: view()) {
         </p>
         <div class="entries">
           <StackedSum work={@work}/>
-          <p class="progress" role="status">{progress(@work.attempt, @work.named)}</p>
-          if @work.attempt.is_solved() { <Reward/> } else { <Keypad work={@work}/> }
+          <p class="progress" role="status">{progress(@work.attempt, @work.named, @cake)}</p>
+          if @work.attempt.is_solved() { <Reward cake={@cake}/> } else { <Keypad work={@work}/> }
           <div class="tools">
             if not @work.attempt.is_solved() {
               <button class="ghost" on.click={@work.erase()}>
@@ -93,6 +95,10 @@ view Card(puzzle: Puzzle, children: view()) {
               <Icon name={icons.rotate_ccw}/>"Start again"
             </button>
           </div>
+          <p class="counts">
+            "{@work.help_taken.hints.with_noun("hint", "hints")} · "
+            {@work.help_taken.reveals.with_noun("reveal", "reveals")}
+          </p>
         </div>
         <SheetView work={@work} class="working"/>
       </article>
@@ -101,9 +107,15 @@ view Card(puzzle: Puzzle, children: view()) {
   </div>
 }
 
-fn progress(attempt: Attempt, named: Letter) -> Text {
+table cake_name(cake: Cake) -> Str {
+  :gateau     => "gateau"
+  :battenberg => "Battenberg"
+  :seed_cake  => "seed cake"
+}
+
+fn progress(attempt: Attempt, named: Letter, cake: Cake) -> Text {
   name = letter_name(named)
-  if attempt.is_solved() { return "It balances. The gateau is yours." }
+  if attempt.is_solved() { return "It balances. The {cake_name(cake)} is yours." }
   if not attempt.puzzle.sum.uses(named) {
     return "There’s no {name} on this card. Pick another letter."
   }
@@ -113,10 +125,11 @@ fn progress(attempt: Attempt, named: Letter) -> Text {
   "{name} begins a word, so it can’t be zero."
 }
 
-view Reward() {
+view Reward(cake: Cake) {
   <Sprinkles/>
   <div class="reward">
-    <Portrait person={:tally} mood={:delighted} width="80"/><Slice cake={:gateau} width="120"/>
+    <Portrait person={:tally} mood={:delighted} width="80"/>
+    <Slice cake={cake} class={cake.name} width="120"/>
   </div>
   <p><a href="?">"Now find a sum to send back"</a></p>
 }

@@ -26,7 +26,7 @@ fn Saved.file(edit self, code: Text) {
   if not @codes.has(code) and not @codes.has("{lower}-{upper}-{total}") { @codes.push(code) }
 }
 
-fn joined(saved: Saved, unsaved: Saved) -> Saved {
+fn joined(saved: Saved, unsaved: Saved, _shared: Saved) -> Saved {
   var both = copy saved
   for code in unsaved.codes { both.file(code) }
   both

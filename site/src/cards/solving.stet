@@ -2,7 +2,9 @@
 import json { Json }
 import storage
 import ../keeping
+import ../rules/attempt { Attempt }
 import ../rules/card
+import ../rules/help { Help }
 import ../rules/key { Digit }
 import ../rules/notes { Notes }
 import ../rules/puzzle { Puzzle }
@@ -16,17 +18,21 @@ Saved is Json { tag = :untagged }
 fn Saved.notes(self) -> Notes {
   match self {
     :digits_only(digits) => Notes { digits }
-    :whole(notes) => copy notes
+    :whole(whole) => copy whole
   }
+}
+
+fn joined(saved: Saved, unsaved: Saved, shared: Saved) -> Saved {
+  :whole(notes.joined(saved.notes(), unsaved.notes(), shared.notes()))
 }
 
 pub helper solving(puzzle: Puzzle) {
   live key = "card-{card.code_for(puzzle.sum)}"
   live stored = storage.slot(@key, Saved.whole(Notes {}))
-
-  // Two tabs' sheets can't be mixed, so this one's stand until they've been saved.
-  live saved = keeping.kept(@key, @stored, (_, unsaved) => copy unsaved)
-  pub live sheet = @saved.value.notes().sheet(puzzle)
+  live saved = keeping.kept(@key, @stored, joined)
+  live current = @saved.value.notes()
+  pub live sheet = @current.sheet(puzzle)
+  pub live help_taken = @current.help
   pub live attempt = @sheet.attempt
 
   // The letter that was last typed, tapped or revealed. If it isn't on the card, none is chosen.
@@ -58,21 +64,25 @@ pub helper solving(puzzle: Puzzle) {
   pub fn reveal_one() {
     var next = copy @sheet
     @named = next.reveal_one() else return
-    save(next)
+    save(next, taken: Help { reveals: 1 })
   }
 
   pub fn start_again() {
     @named = puzzle.sum.letters()[0]
-    @saved.change(it => it = :whole(Notes {}))
+    record(Sheet(Attempt(puzzle)), Help {})
   }
 
   // A solved card is left alone, so that a stray key can't spoil it.
-  fn save(next: Sheet) {
-    if @attempt.is_solved() { return }
+  fn save(next: Sheet, taken: Help = Help {}) {
+    if not @attempt.is_solved() { record(next, taken) }
+  }
+
+  // The help is added to the newest counts, even if this tab hasn't heard of them.
+  fn record(next: Sheet, taken: Help) {
     @saved.change(it => {
-      var notes = it.notes()
-      notes.record(next)
-      it = :whole(notes)
+      var newest = it.notes()
+      newest.record(next, taken)
+      it = :whole(newest)
     })
   }
 }

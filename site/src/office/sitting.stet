@@ -18,7 +18,7 @@ const time_to_admire_the_gateau = 2s
 data Saved { sums: List<Text> = [], whispers: List<Text> = [] }
 Saved is Json
 
-fn joined(saved: Saved, unsaved: Saved) -> Saved {
+fn joined(saved: Saved, unsaved: Saved, _shared: Saved) -> Saved {
   Saved {
     sums: lists.joined(saved.sums, unsaved.sums),
     whispers: lists.joined(saved.whispers, unsaved.whispers),

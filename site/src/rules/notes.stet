@@ -1,15 +1,18 @@
 // What's saved of a card.
 import json { Json }
 import ./attempt { Attempt }
+import ./help { Help }
 import ./puzzle { Puzzle }
 import ./sheet { Sheet }
 import ./values { Values }
 
 // The strikes are in the order of the sheet's rows.
-pub data Notes { digits: Text = "", strikes: List<Values> = [] }
+pub data Notes { digits: Text = "", strikes: List<Values> = [], help: Help = Help {} }
 pub Notes is Json
 
-pub fn Notes.record(edit self, sheet: Sheet) {
+// Every change to a card is made by this. `taken` is the help that went into it.
+pub fn Notes.record(edit self, sheet: Sheet, taken: Help) {
+  @help = @help.plus(taken)
   @digits = sheet.attempt.text()
   @strikes = sheet.rows().map(row => sheet.struck(row))
 }
@@ -22,4 +25,10 @@ pub fn Notes.sheet(self, take puzzle: Puzzle) -> Sheet {
   }
 
   sheet
+}
+
+// Two tabs' sheets can't be mixed, so the unsaved one stands, but the help taken in both counts.
+// `shared` is what had been saved when the unsaved notes were made.
+pub fn joined(saved: Notes, unsaved: Notes, shared: Notes) -> Notes {
+  Notes { ..unsaved, help: unsaved.help.plus(saved.help.since(shared.help)) }
 }

@@ -1,0 +1,53 @@
+import test_tabs { css, open_tab }
+import ./card_helpers { answer, boxes, cell, counts, open_money, progress_line, strikes, type_keys }
+
+with test_tabs
+
+test "strikes cost nothing, and a reveal leaves seed cake even after Start again" {
+  tab = open_money()
+  tab.click(cell("E", 3))
+  type_keys(tab, answer)
+  expect progress_line(tab) == "It balances. The gateau is yours."
+    and tab.is_visible(css(".gateau"))
+  expect counts(tab) == "0 hints · 0 reveals"
+
+  tab.click("Start again")
+  for _ in 0..2 { tab.click("Reveal a letter") }
+  tab.click("Start again")
+  tab.reload()
+  expect boxes(tab) == "SENDMOREMONEY" and strikes(tab) == "S0 M0"
+  type_keys(tab, answer)
+  expect progress_line(tab) == "It balances. The seed cake is yours."
+  expect counts(tab) == "0 hints · 2 reveals" and tab.is_visible(css(".seed_cake"))
+}
+
+test "unsaved help and another tab's both count, and what they share counts once" {
+  (tab, other) = (open_money(), open_money())
+  tab.click("Reveal a letter")
+  tab.set_storage_full(true)
+  for _ in 0..2 { tab.click("Reveal a letter") }
+  tab.set_storage_full(false)
+  other.click("Reveal a letter")
+  expect counts(tab) == "0 hints · 4 reveals" and counts(other) == "0 hints · 2 reveals"
+
+  // A second failed save doesn't count the other tab's again.
+  tab.set_storage_full(true)
+  tab.click("Start again")
+  expect counts(tab) == "0 hints · 4 reveals"
+  tab.set_storage_full(false)
+  tab.press("3")
+  expect counts(tab) == "0 hints · 4 reveals" and counts(other) == counts(tab)
+}
+
+test "a change keeps the help that this tab hadn't heard of" {
+  tab = open_money()
+  tab.store(:local, "card-SEND-MORE-MONEY", `{"help": {"hints": 2}}`, is_heard: false)
+  (button, expected) = each(
+    ("7", "2 hints · 0 reveals"),
+    ("Start again", "2 hints · 0 reveals"),
+    ("Reveal a letter", "2 hints · 1 reveal"),
+  )
+  tab.click(button)
+  tab.reload()
+  expect counts(tab) == expected
+}
