@@ -16,6 +16,7 @@
   --blue-ink: #24509e;
   --green-ink: #1d6b42;
   --ruling: #c9d9e2;
+  --highlighter: #f9c9d6;
   --icing: #f2a9bb;
   --brass: #cfa344;
   --mahogany: #66351d;

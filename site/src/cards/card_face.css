@@ -33,6 +33,8 @@
 .box i { color: var(--blue-ink); font: italic 700 1.45rem / 1 var(--font-heading); }
 .box i, .digit b { font-variant-numeric: lining-nums; }
 .box[aria-pressed="true"] { border-color: #b98a1c; background: #ffeea8; }
+.box.concerned { border-color: #d4869b; box-shadow: 0 0 0 4px var(--highlighter); }
+.box.concerned:not([aria-pressed="true"]) { background: #fff0f4; }
 .solved .box { border-color: #8dc0a0; background: #e9f7ec; }
 
 .mark { display: grid; place-items: center; width: var(--box); height: 26px; font-size: 1.2rem; }
@@ -71,5 +73,5 @@
 /* A printed card is for someone else to fill in, so it's blank whatever has been done here. */
 @media print {
   .box i, .marks, .keypad { display: none; }
-  .stack-of-words .letters .box { border-color: #bbb; background: none; }
+  .stack-of-words .letters .plain.box { border-color: #bbb; background: none; box-shadow: none; }
 }

@@ -2,6 +2,7 @@
 import icons { Icon }
 import ../rules/key { Digit }
 import ../rules/word { Letter, Word, letter_name }
+import ../rules/wording { column_concerned }
 import ./solving { solving }
 
 pub view StackedSum(work: solving) {
@@ -35,12 +36,19 @@ pub view StackedSum(work: solving) {
 
 view WordRow(work: solving, word: Word, ...div) {
   <div class="letters" ...>
-    for at, letter in word.letters key at { <Box work={work} letter={letter}/> }
+    for at, letter in word.letters key at {
+      <Box work={work} letter={letter} column={word.size() - 1 - at}/>
+    }
   </div>
 }
 
-view Box(work: solving, letter: Letter) {
-  <button class="plain box" aria-pressed={work.chosen == letter} on.click={work.choose(letter)}>
+view Box(work: solving, letter: Letter, column: Int) {
+  <button
+    class="plain box"
+    class.concerned={work.hint is some(hint) and column_concerned(hint) == column}
+    aria-pressed={work.chosen == letter}
+    on.click={work.choose(letter)}
+  >
     <b>{letter_name(letter)}</b>
     <i>
       if work.attempt.key.digits[letter] is some(digit) { {digit} }

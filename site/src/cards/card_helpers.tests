@@ -50,3 +50,7 @@ pub fn strikes(tab: BrowserTab) -> Text {
 pub const answer = "d7e5y2n6r8o0s9m1"
 
 pub fn counts(tab: BrowserTab) -> Text { tab.texts(css(".counts")).join("") }
+
+pub fn ask(tab: BrowserTab, times: Int = 1) {
+  for _ in 0..times { tab.click("Ask Mr Grudge") }
+}

@@ -19,12 +19,14 @@
 /* Where there's room, the sheet lies beside the sum. */
 @media screen and (min-width: 980px) {
   .with-sheet { grid-template-columns: 1fr 380px; column-gap: 32px; width: min(100%, 1000px); }
+  .with-sheet { grid-template-rows: auto auto auto 1fr; }
+  .working { grid-row: span 2; }
   .with-sheet > h2, .with-sheet > p { grid-column: 1 / -1; }
 }
 
 h2 { margin: 0; color: var(--red-ink); font-size: 1.5rem; font-style: italic; }
 p { margin: 0; line-height: 1.3; }
-.terms, .counts { color: #5e5345; font-size: 0.95rem; }
+.terms { color: #5e5345; font-size: 0.95rem; }
 .progress { font-weight: 700; }
 
 .tools, .sharing, .reward { display: flex; flex-wrap: wrap; justify-content: center; }
@@ -39,6 +41,6 @@ p { margin: 0; line-height: 1.3; }
 }
 
 @media print {
-  .progress, .counts, .reward, .tools, .sharing, a { display: none; }
+  .progress, .reward, .tools, .sharing, a { display: none; }
   .puzzle-card { padding-bottom: 40px; box-shadow: none; }
 }

@@ -11,6 +11,7 @@ import ../rules/key { Digit }
 import ../rules/puzzle { Puzzle }
 import ../rules/word { Letter, alphabet_size, letter_name }
 import ../sharing
+import ./advice { Advice }
 import ./card_face { Keypad, StackedSum }
 import ./sheet_view { SheetView }
 import ./solving { solving }
@@ -95,12 +96,9 @@ view Card(puzzle: Puzzle, children: view()) {
               <Icon name={icons.rotate_ccw}/>"Start again"
             </button>
           </div>
-          <p class="counts">
-            "{@work.help_taken.hints.with_noun("hint", "hints")} · "
-            {@work.help_taken.reveals.with_noun("reveal", "reveals")}
-          </p>
         </div>
         <SheetView work={@work} class="working"/>
+        <Advice work={@work}/>
       </article>
       <Sharing code={card.code_for(puzzle.sum)}/>
     </main>

@@ -14,6 +14,8 @@
   border-bottom: 1px solid var(--ruling);
 }
 
+.concerned { border-radius: 5px; background: var(--highlighter); box-shadow: 0 0 0 2px var(--highlighter); }
+
 b { font: 700 1.2rem / 1 var(--typewriter); }
 .carry { grid-column: span 9; padding-left: 6px; font-size: 0.85rem; line-height: 1.1; text-align: left; }
 
@@ -42,7 +44,7 @@ b { font: 700 1.2rem / 1 var(--typewriter); }
 /* A printed sheet is blank, but for the leading zeros. */
 @media print {
   .legend { display: none; }
-  .line { padding: 0; }
+  .line { padding: 0; background: none; box-shadow: none; }
   .value { height: 26px; }
   .sheet .line .value { background: none; box-shadow: none; color: var(--ink); font-weight: 400; }
 

@@ -2,7 +2,7 @@
 import ../rules/key { Digit }
 import ../rules/sheet { Row, Standing }
 import ../rules/word { letter_name }
-import ../rules/wording { column_name }
+import ../rules/wording { column_name, rows_concerned }
 import ./solving { solving }
 
 table standing_name(standing: Standing) -> Str {
@@ -32,6 +32,7 @@ view SheetRow(work: solving, row: Row) {
   <div
     class="line"
     class.written={work.sheet.written(row) is not none}
+    class.concerned={work.hint is some(hint) and rows_concerned(hint).has(row)}
     role="group"
     aria-label={label}
   >

@@ -4,6 +4,7 @@ import storage
 import ../keeping
 import ../rules/attempt { Attempt }
 import ../rules/card
+import ../rules/grudge { Hint }
 import ../rules/help { Help }
 import ../rules/key { Digit }
 import ../rules/notes { Notes }
@@ -26,6 +27,8 @@ fn joined(saved: Saved, unsaved: Saved, shared: Saved) -> Saved {
   :whole(notes.joined(saved.notes(), unsaved.notes(), shared.notes()))
 }
 
+data Said { hint: Hint, leaving: Notes }
+
 pub helper solving(puzzle: Puzzle) {
   live key = "card-{card.code_for(puzzle.sum)}"
   live stored = storage.slot(@key, Saved.whole(Notes {}))
@@ -38,6 +41,17 @@ pub helper solving(puzzle: Puzzle) {
   // The letter that was last typed, tapped or revealed. If it isn't on the card, none is chosen.
   pub var named: Letter = puzzle.sum.letters()[0]
   pub live chosen: Letter? = if puzzle.sum.uses(@named) { @named } else { none }
+
+  // Mr Grudge's latest hint stands until the card changes, here or in another tab.
+  var said: Said? = none
+  pub live hint: Hint? = if @said?.leaving == @current { @said?.hint } else { none }
+
+  // Undoing that change mustn't bring the hint back.
+  task forget_the_hint {
+    restart on @current
+
+    if @hint is none { @said = none }
+  }
 
   pub fn choose(letter: Letter) {
     if puzzle.sum.uses(letter) or not @attempt.is_solved() { @named = letter }
@@ -67,7 +81,15 @@ pub helper solving(puzzle: Puzzle) {
     save(next, taken: Help { reveals: 1 })
   }
 
+  pub fn ask_mr_grudge() {
+    var next = copy @sheet
+    given = grudge.ask(edit next) else return
+    save(next, taken: Help { hints: 1 })
+    @said = Said { hint: given, leaving: @current }
+  }
+
   pub fn start_again() {
+    @said = none
     @named = puzzle.sum.letters()[0]
     record(Sheet(Attempt(puzzle)), Help {})
   }
