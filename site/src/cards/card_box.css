@@ -33,3 +33,4 @@ li:nth-child(even) .filed { rotate: 1.2deg; }
 li .filed:hover { rotate: 0deg; scale: 1.04; }
 .added { border-bottom: 2px solid; }
 .added::before { content: "+"; float: left; }
+.stamped { justify-self: center; margin-top: 8px; }

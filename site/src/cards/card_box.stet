@@ -2,6 +2,7 @@
 import ../art/cakes { Slice }
 import ../rules/card
 import ./collection
+import ./grade_badge { GradeBadge }
 
 pub view CardBox() {
   <main class="tablecloth">
@@ -18,11 +19,17 @@ pub view CardBox() {
       for at, puzzle in collection.puzzles key at {
         sum = puzzle.sum
         <li>
-          <a class="filed" href="?card={card.code_for(sum)}" aria-label={sum.spaced()}>
+          <a
+            class="filed"
+            href="?card={card.code_for(sum)}"
+            aria-label={sum.spaced()}
+            aria-describedby="grade-{at}"
+          >
             <Slice cake={:gateau} width="40"/>
             <span>{sum.upper.text()}</span>
             <span class="added">{sum.lower.text()}</span>
             <span>{sum.total.text()}</span>
+            <GradeBadge puzzle={puzzle} id="grade-{at}" class="stamped"/>
           </a>
         </li>
       }

@@ -29,3 +29,15 @@ test "a saved card that isn't unique is left out" {
   tab.reload()
   expect tab.texts(css(".filed span")) == ["SEND", "MORE", "MONEY"]
 }
+
+test "the box shows each card's grade" {
+  tab = open_trolley_four()
+  tab.store(:local, "cards", `{"codes": ["NET-TEN-TONE", "AREA-NEED-EARN"]}`)
+  audit(tab, "NEST USE LATER")
+  tab.click("Card box (3)")
+  expect tab.texts(css(".filed .grade")) == ["Fiendish", "Tricky", "Gentle"]
+
+  // A card that's filed meanwhile moves the others along, with their grades.
+  tab.store(:local, "cards", `{"codes": ["NEST-USE-LATER", "NET-TEN-TONE"]}`)
+  expect tab.texts(css(".filed .grade")) == ["Gentle", "Fiendish"]
+}

@@ -21,9 +21,10 @@
   .with-sheet { grid-template-columns: 1fr 380px; column-gap: 32px; width: min(100%, 1000px); }
   .with-sheet { grid-template-rows: auto auto auto 1fr; }
   .working { grid-row: span 2; }
-  .with-sheet > h2, .with-sheet > p { grid-column: 1 / -1; }
+  .with-sheet > header, .with-sheet > p { grid-column: 1 / -1; }
 }
 
+header { display: flex; flex-wrap: wrap; justify-content: center; align-items: center; gap: 4px 12px; }
 h2 { margin: 0; color: var(--red-ink); font-size: 1.5rem; font-style: italic; }
 p { margin: 0; line-height: 1.3; }
 .terms { color: #5e5345; font-size: 0.95rem; }

@@ -13,6 +13,7 @@ import ../rules/word { Letter, alphabet_size, letter_name }
 import ../sharing
 import ./advice { Advice }
 import ./card_face { Keypad, StackedSum }
+import ./grade_badge { GradeBadge }
 import ./sheet_view { SheetView }
 import ./solving { solving }
 
@@ -74,7 +75,7 @@ view Card(puzzle: Puzzle, children: view()) {
     children()
     <main class="tablecloth" tabindex="-1" autofocus>
       <article class="puzzle-card with-sheet">
-        <h2>"A sum for a friend"</h2>
+        <header><h2>"A sum for a friend"</h2><GradeBadge puzzle={puzzle}/></header>
         <p class="terms">
           "Each letter stands for a different digit, and no number begins with zero. "
           "The office certifies that there is exactly one solution."

@@ -359,3 +359,17 @@ test "a digit goes to the letter that was chosen last, and nowhere after a stray
     expect (progress_line(tab) == complaint) == (paper.pencil is none)
   }
 }
+
+test "a card shows the grade of its blank sum, whatever is written on it" {
+  (code, grade) = each(
+    ("NET-TEN-TONE", "Gentle"),
+    ("SEND-MORE-MONEY", "Tricky"),
+    ("AREA-NEED-EARN", "Tricky"),
+    ("NEST-USE-LATER", "Fiendish"),
+  )
+  tab = open_tab("/?card={code}")
+  expect tab.texts(css(".grade")) == [grade]
+  for _ in 0..3 { tab.click("Reveal a letter") }
+  tab.reload()
+  expect tab.texts(css(".grade")) == [grade]
+}

@@ -1,0 +1,9 @@
+// A card's grade, as it's stamped on the card and in the box.
+import ../rules/grade
+import ../rules/puzzle { Puzzle }
+
+pub view GradeBadge(puzzle: Puzzle, ...small) {
+  live graded = grade.of(puzzle)
+
+  <small class="grade {@graded.name}" ...>{@graded.title}</small>
+}
