@@ -69,6 +69,48 @@ pub view Rules(on.close) {
         "Pick a line to rub it out, and try another."
       </li>
     </ul>
-    <footer><button class="primary" on.click={on.close()}>"Understood"</button></footer>
+    <CardRules/>
+    <footer class="in-view">
+      <button class="primary" on.click={on.close()}>"Understood"</button>
+    </footer>
   </Dialog>
+}
+
+view CardRules() {
+  <h3>"The working sheet"</h3>
+  <p>
+    "A puzzle card has a row for each letter and each carry. Tap a value to strike it out or restore it. "
+    "A blank letter has left the digits that are neither struck nor taken by another letter, and a written one has only its own. "
+    "A letter that begins a word has 0 struck for good. Writing a struck digit restores it, and the ticks and crosses ignore the sheet."
+  </p>
+  <h3>"Asking Mr Grudge"</h3>
+  <p>"He takes the first of these steps that applies, and says why."</p>
+  <ol>
+    <li>
+      <b>"Mistake."</b>
+      " He wipes the first row with a wrong digit written or its true value struck."
+    </li>
+    <li><b>"Last digit."</b>" He writes in a letter that has one digit left."</li>
+    <li>
+      <b>"Column."</b>
+      " He finds the leftmost column with values that no way of adding it up uses, and strikes them."
+    </li>
+    <li>
+      <b>"Trial."</b>
+      " He strikes a digit that would lead, by steps 2 and 3, to a letter with nothing left or a column with no way to add up."
+    </li>
+    <li><b>"Long audit."</b>" He strikes a wrong digit, and admits that it took a full audit."</li>
+  </ol>
+  <h3>"A card’s grade and its cake"</h3>
+  <ul>
+    <li>
+      "The grade counts the trials and long audits that he needs for the blank card. "
+      "None is Gentle, one to five is Tricky, and more is Fiendish."
+    </li>
+    <li>
+      "Solving a card unaided earns the gateau. Hints alone make it Battenberg, and any reveal makes it seed cake. "
+      "Start again clears your digits and strikes, but help once taken always counts."
+    </li>
+    <li>"Your work stays in this browser. A card’s link and its printout are blank."</li>
+  </ul>
 }
