@@ -1,6 +1,6 @@
-import test_tabs { BrowserTab, css, open_tab }
+import test_tabs { BrowserTab, css, open_blank_tab, open_tab }
 import ../office/helpers { audit, open_trolley_four }
-import ./card_helpers { boxes, highlighted, marks, open_money, progress_line, type_keys }
+import ./card_helpers { ask, boxes, highlighted, marks, open_money, progress_line, type_keys }
 
 with test_tabs
 
@@ -372,4 +372,46 @@ test "a card shows the grade of its blank sum, whatever is written on it" {
   for _ in 0..3 { tab.click("Reveal a letter") }
   tab.reload()
   expect tab.texts(css(".grade")) == [grade]
+}
+
+fn open_the_largest_card() -> BrowserTab {
+  tab = open_tab("/?card=MEND-STATE-DOLLAR")
+  ask(tab, times: 5)
+  expect tab.count(css(".line")) == 15 and tab.is_visible(css(".reason"))
+  tab
+}
+
+// The page clips what overflows it, so each part is measured by itself.
+test "the largest card fits a phone, with a hint showing" {
+  set_time_limit(120s)
+  tab = open_the_largest_card()
+  tab.resize(360, 640)
+  expect not tab.overflows_horizontally(css("html, .puzzle-card, .sheet, .line, .advice"))
+  for part in tab.bounding_boxes(css(".puzzle-card, .box, .digit, .value, .reason, button")) {
+    expect part.x >= 0.0 and part.x + part.width <= 360.0
+  }
+}
+
+test "the largest card prints on one page, with its grade and no help" {
+  set_time_limit(120s)
+  tab = open_the_largest_card()
+  grade = tab.texts(css(".grade"))
+
+  // This is what's inside the usual margins of both A4 and Letter.
+  tab.resize(718, 980)
+  tab.set_printing(true)
+  page = tab.bounding_box(css(".page"))
+  expect page.y + page.height <= 980.0 and not tab.overflows_horizontally(css("html"))
+  expect tab.texts(css(".grade")) == grade and grade.size == 1
+  expect boxes(tab) == "MENDSTATEDOLLAR" and tab.count(css(".line")) == 15
+  expect tab.texts(css(".for-good")) == ["0", "0", "0"]
+  for part in [".mark", ".reason", ".counts"] { expect not tab.is_visible(css(part)) }
+}
+
+test "a card that's taller than the window opens at the masthead" {
+  set_time_limit(120s)
+  tab = open_blank_tab()
+  tab.resize(360, 800)
+  tab.visit("/?card=MEND-STATE-DOLLAR")
+  expect tab.bounding_box(css(".masthead")).y == 0.0
 }

@@ -44,8 +44,8 @@ b { font: 700 1.2rem / 1 var(--typewriter); }
 /* A printed sheet is blank, but for the leading zeros. */
 @media print {
   .legend { display: none; }
-  .line { padding: 0; background: none; box-shadow: none; }
-  .value { height: 26px; }
+  .line { padding: 0; border-radius: 0; background: none; box-shadow: none; }
+  .value { height: 26px; outline: none; }
   .sheet .line .value { background: none; box-shadow: none; color: var(--ink); font-weight: 400; }
 
   /* A printer may leave backgrounds out. */
