@@ -57,6 +57,13 @@ pub fn Attempt.is_solved(self) -> Bool {
 
 // Puts right the first letter that's blank or wrong, working from the units, and returns it.
 pub fn Attempt.reveal_one(edit self) -> Letter? {
+  claim identical(@puzzle, old @puzzle)
+  claim every other: Letter {
+    result == some(other)
+      or @key.digits[other] is none
+      or @key.digits[other] == old @key.digits[other]
+  }
+
   letter = try @puzzle.sum.letters().first_where(it => @key.digits[it] != @puzzle.answer.digits[it])
   @write(letter, try @puzzle.answer.digits[letter])
   letter

@@ -5,6 +5,10 @@ import ./daybook { Cake }
 pub data Help { hints: Size = 0, reveals: Size = 0 }
 pub Help is Json
 
+pub spec fn Help.includes(self, other: Help) -> Bool {
+  @hints >= other.hints and @reveals >= other.reveals
+}
+
 pub fn Help.plus(self, more: Help) -> Help {
   Help { hints: @hints + more.hints, reveals: @reveals + more.reveals }
 }
@@ -15,6 +19,9 @@ pub fn Help.since(self, earlier: Help) -> Help {
 }
 
 pub fn Help.cake(self) -> Cake {
+  claim (result == :gateau) == (@hints == 0 and @reveals == 0)
+  claim (result == :seed_cake) == (@reveals > 0)
+
   if @reveals > 0 { :seed_cake } else if @hints > 0 { :battenberg } else { :gateau }
 }
 

@@ -8,24 +8,46 @@ pub Values is Json
 pub const all_digits = Values { bits: 0b11_1111_1111 }
 pub const both_carries = Values { bits: 0b11 }
 
-pub fn only(digit: Digit) -> Values { Values { bits: u16(1) << digit } }
+pub fn only(digit: Digit) -> Values {
+  claim every other: Digit { result.has(other) == (other == digit) }
+
+  Values { bits: u16(1) << digit }
+}
 
 pub fn Values.has(self, digit: Digit) -> Bool { (@bits >> digit) & 1 == 1 }
 
-pub fn Values.plus(self, other: Values) -> Values { Values { bits: @bits | other.bits } }
+pub fn Values.plus(self, other: Values) -> Values {
+  claim every digit: Digit { result.has(digit) == (@has(digit) or other.has(digit)) }
 
-pub fn Values.minus(self, other: Values) -> Values { Values { bits: @bits & ~other.bits } }
+  Values { bits: @bits | other.bits }
+}
 
-pub fn Values.is_empty(self) -> Bool { @bits & all_digits.bits == 0 }
+pub fn Values.minus(self, other: Values) -> Values {
+  claim every digit: Digit { result.has(digit) == (@has(digit) and not other.has(digit)) }
+
+  Values { bits: @bits & ~other.bits }
+}
+
+pub fn Values.is_empty(self) -> Bool {
+  claim result == every digit in 0..=9 { not @has(digit) }
+
+  @bits & all_digits.bits == 0
+}
 
 // Its digit, if it has just one.
 pub fn Values.sole(self) -> Digit? {
+  claim every digit in 0..=9 {
+    (result == some(digit)) == every other in 0..=9 { @has(other) == (other == digit) }
+  }
+
   digits = @bits & all_digits.bits
   if digits.count_ones() == 1 { digits.trailing_zeros() } else { none }
 }
 
 // The lowest comes first.
 pub fn Values.list(self) -> List<Digit> {
+  claim every digit: Digit { result.has(digit) == @has(digit) }
+
   var digits = List<Digit>()
   for digit in 0..=9 {
     if @has(digit) { digits.push(digit) }
