@@ -1,6 +1,8 @@
 // Mr Grudge's hints. Only a mistake and a long audit look at the answer.
+import ./doubt { doubts, doubts_fall, mistakes, mistakes_fall }
 import ./key { Digit }
 import ./sheet { Column, Row, Sheet, the_truth_is_left }
+import ./sum { solves }
 import ./values { only }
 import ./ways { Narrowing, has_a_way, the_answer_is_a_way }
 import ./word { Letter }
@@ -38,11 +40,68 @@ pub fn ask(edit sheet: Sheet) -> Hint? {
     }
   }
 
+  // Every hint brings the card nearer to being solved.
+  claim never panics
+  claim terminates
+  claim if result is not none { is_nearer(sheet, old sheet) }
+
   if sheet.attempt.is_solved() { return none }
   hint = hint_for(sheet)
   carry_out(edit sheet, hint)
   proof if follows(hint, old sheet) { what_follows_is_sound(hint, old sheet, sheet) }
+  proof a_hint_brings_it_nearer(hint, old sheet, sheet)
   hint
+}
+
+// Nothing calls this. It's here for its claims, which cover whatever is written or struck.
+pub fn ask_again_and_again(edit sheet: Sheet) {
+  claim never panics
+  claim terminates
+  claim solves(sheet.attempt.key, (old sheet).attempt.puzzle.sum)
+
+  loop {
+    invariant identical(sheet.attempt.puzzle, (old sheet).attempt.puzzle)
+    decreases (mistakes(sheet), doubts(sheet))
+
+    if ask(edit sheet) is none { return }
+  }
+}
+
+spec fn is_nearer(after: Sheet, before: Sheet) -> Bool {
+  mistakes(after) < mistakes(before)
+    or (mistakes(after) == mistakes(before) and doubts(after) < doubts(before))
+}
+
+proof fn a_hint_brings_it_nearer(hint: Hint, before: Sheet, after: Sheet) {
+  require is_true_of(hint, before) and is_carried_out(hint, before, after)
+  claim is_nearer(after, before)
+
+  if follows(hint, before) {
+    what_follows_is_sound(hint, before, after)
+    what_follows_settles_something(hint, before, after)
+  }
+
+  if hint is :trial(guess, _) | :long_audit(guess) {
+    doubts_fall(:letter(guess.letter), before, after)
+  }
+
+  prove every row: Row {
+    if after.has_mistake_in(row) { before.has_mistake_in(row) }
+  }
+
+  if hint is :mistake(row) { prove not after.has_mistake_in(row) }
+  mistakes_fall(before, after)
+}
+
+proof fn what_follows_settles_something(hint: Hint, before: Sheet, after: Sheet) {
+  require follows(hint, before) and is_carried_out(hint, before, after)
+  claim doubts(after) < doubts(before)
+
+  if hint is :last_digit(guess) { doubts_fall(:letter(guess.letter), before, after) }
+  if hint is :column(column, narrowings) {
+    a_column_strikes_only_blank_rows(before, column, narrowings[0])
+    doubts_fall(narrowings[0].row, before, after)
+  }
 }
 
 spec fn is_true_of(hint: Hint, sheet: Sheet) -> Bool {
@@ -125,6 +184,7 @@ proof fn what_follows_is_sound(hint: Hint, before: Sheet, after: Sheet) {
 }
 
 fn hint_for(sheet: Sheet) -> Hint {
+  proved require not sheet.attempt.is_solved()
   claim is_true_of(result, sheet)
 
   for row in sheet.rows() {
@@ -132,7 +192,10 @@ fn hint_for(sheet: Sheet) -> Hint {
   }
 
   prove sheet.is_sound()
-  if deduce(sheet) is :step(hint) { return hint }
+  deduced = deduce(sheet)
+  if deduced is :step(hint) { return hint }
+  proof if deduced is :dead_end(dead_end) { a_dead_end_shows_a_mistake(dead_end, sheet) }
+  proof a_wrong_digit_is_left(sheet)
 
   guesses = guesses_for(sheet)
   for guess in guesses {
@@ -169,6 +232,28 @@ fn carry_out(edit sheet: Sheet, hint: Hint) {
 
 type Deduction = step(Hint) | dead_end(DeadEnd) | stuck
 
+spec fn has_no_last_digit(sheet: Sheet) -> Bool {
+  every guess: Guess { not is_last_digit(guess, sheet) }
+}
+
+proof fn a_wrong_digit_is_left(sheet: Sheet) {
+  require sheet.is_sound() and has_no_last_digit(sheet) and not sheet.attempt.is_solved()
+  claim any guess: Guess { is_open(guess, sheet) and not is_right(guess, sheet) }
+
+  prove every letter: Letter {
+    if sheet.attempt.key.digits[letter] != sheet.attempt.puzzle.answer.digits[letter] {
+      any guess: Guess { is_open(guess, sheet) and not is_right(guess, sheet) }
+    }
+  } by {
+    prove not sheet.has_mistake_in(:letter(letter))
+    the_truth_is_left(sheet, :letter(letter))
+    prove not is_last_digit(Guess { letter, digit: sheet.truth(:letter(letter)) }, sheet)
+    prove every digit: Digit {
+      if sheet.is_left(:letter(letter), digit) { is_open(Guess { letter, digit }, sheet) }
+    }
+  }
+}
+
 spec fn is_dead_end(dead_end: DeadEnd, sheet: Sheet) -> Bool {
   match dead_end {
     :nothing_left(letter) => sheet.has_row(:letter(letter))
@@ -194,12 +279,18 @@ fn deduce(sheet: Sheet) -> Deduction {
   claim match result {
     :step(hint) => follows(hint, sheet)
     :dead_end(dead_end) => is_dead_end(dead_end, sheet)
-    :stuck => true
+    :stuck => has_no_last_digit(sheet)
   }
 
   var first: Guess? = none
-  for letter in sheet.letters {
-    invariant if first is some(guess) { is_last_digit(guess, sheet) }
+  for at, letter in sheet.letters {
+    invariant if first is some(guess) {
+      is_last_digit(guess, sheet)
+    } else {
+      every guess: Guess {
+        if sheet.letters[..at].has(guess.letter) { not is_last_digit(guess, sheet) }
+      }
+    }
 
     if sheet.attempt.key.digits[letter] is not none { continue }
     left = sheet.left(:letter(letter))
@@ -256,12 +347,14 @@ fn try_out(sheet: Sheet, guess: Guess) -> Refutation? {
   scrap.write(guess.letter, guess.digit)
   loop {
     invariant if is_right(guess, sheet) { scrap.is_sound() }
+    decreases doubts(scrap)
 
     match deduce(scrap) {
       :step(hint) => {
         if hint is :last_digit(next) { following.push(next) }
         spec before = scrap
         carry_out(edit scrap, hint)
+        proof what_follows_settles_something(hint, before, scrap)
         proof if before.is_sound() { what_follows_is_sound(hint, before, scrap) }
       }
       :dead_end(dead_end) => {

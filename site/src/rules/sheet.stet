@@ -10,7 +10,7 @@ pub type Column = Int where 0 <= it < longest_word
 
 pub type Row = letter(Letter) | carry(into: Column)
 
-const most_rows = alphabet_size + longest_word
+pub const most_rows = alphabet_size + longest_word
 
 fn Row.index(self) -> Int {
   match self {
