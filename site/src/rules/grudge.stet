@@ -60,7 +60,6 @@ pub fn ask_again_and_again(edit sheet: Sheet) {
   claim solves(sheet.attempt.key, (old sheet).attempt.puzzle.sum)
 
   loop {
-    invariant identical(sheet.attempt.puzzle, (old sheet).attempt.puzzle)
     decreases (mistakes(sheet), doubts(sheet))
 
     if ask(edit sheet) is none { return }
@@ -180,7 +179,6 @@ proof fn what_follows_is_sound(hint: Hint, before: Sheet, after: Sheet) {
   if hint is :last_digit(guess) { the_truth_is_left(before, :letter(guess.letter)) }
   if hint is :column(column, _) { the_answer_is_a_way(before, column) }
   prove every row: Row { not strikes(hint, row, before.truth(row)) }
-  prove every row: Row { not after.has_mistake_in(row) } by { prove not before.has_mistake_in(row) }
 }
 
 fn hint_for(sheet: Sheet) -> Hint {
@@ -214,7 +212,6 @@ fn carry_out(edit sheet: Sheet, hint: Hint) {
     :mistake(row) => sheet.wipe(row)
     :last_digit(guess) => sheet.write(guess.letter, guess.digit)
     :column(column, narrowings) => for at, it in narrowings {
-      invariant identical(sheet.attempt, (old sheet).attempt)
       invariant every row: Row {
         every value: Digit {
           sheet.is_struck(row, value)
@@ -245,7 +242,6 @@ proof fn a_wrong_digit_is_left(sheet: Sheet) {
       any guess: Guess { is_open(guess, sheet) and not is_right(guess, sheet) }
     }
   } by {
-    prove not sheet.has_mistake_in(:letter(letter))
     the_truth_is_left(sheet, :letter(letter))
     prove not is_last_digit(Guess { letter, digit: sheet.truth(:letter(letter)) }, sheet)
     prove every digit: Digit {
@@ -346,6 +342,7 @@ fn try_out(sheet: Sheet, guess: Guess) -> Refutation? {
   var scrap = copy sheet, following = List<Guess>()
   scrap.write(guess.letter, guess.digit)
   loop {
+    // Nothing false follows from the right digit, so it can't come to a dead end.
     invariant if is_right(guess, sheet) { scrap.is_sound() }
     decreases doubts(scrap)
 

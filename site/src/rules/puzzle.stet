@@ -24,7 +24,6 @@ pub fn Puzzle.carry_into(self, column: Size) -> Digit {
   for right in 0..column {
     invariant carry == owed(@sum, @answer, right) and 0 <= carry <= 1
 
-    proof carries_are_nought_or_one(@sum, @answer, right + 1)
     carry = steps.add_column(@sum, right, carry, @answer) else panic("the answer adds up")
   }
 

@@ -73,8 +73,6 @@ pub proof fn the_truth_is_left(sheet: Sheet, row: Row) {
   require sheet.is_sound() and sheet.has_row(row)
   claim sheet.is_left(row, sheet.truth(row))
 
-  prove not sheet.has_mistake_in(row)
-
   if sheet.attempt.key.holders[sheet.truth(row)] is some(holder) {
     prove not sheet.has_mistake_in(:letter(holder))
   }
@@ -139,10 +137,6 @@ fn Sheet.taken(self) -> Values {
 
   var taken = Values {}
   for digit, holder in @attempt.key.holders {
-    invariant every one: Digit {
-      taken.has(one) == (one < digit and @attempt.key.holders[one] is not none)
-    }
-
     if holder is not none { taken = taken.plus(only(digit)) }
   }
 

@@ -111,10 +111,6 @@ pub proof fn every_column_adds_up(sum: Sum, answer: Key, column: Size) {
       + digit_in(sum.lower, column, answer)
       + owed(sum, answer, column)
     == digit_in(sum.total, column, answer) + 10 * owed(sum, answer, column + 1)
-
-  splits_off_a_digit(sum.upper, answer, column)
-  splits_off_a_digit(sum.lower, answer, column)
-  splits_off_a_digit(sum.total, answer, column)
 }
 
 pub proof fn a_full_key_goes_no_further(sum: Sum, key: Key, count: Int) {

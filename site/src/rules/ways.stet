@@ -135,12 +135,8 @@ fn values_used(places: [Row?; 5], left: [Values; 5]) -> [Values; 5] {
 
   var used = [Values {}; 5]
   for upper in 0..10 {
-    invariant has_noted(used, places, left, 20 * upper)
-
     if not left[0].has(upper) { continue }
     for lower in 0..10 {
-      invariant has_noted(used, places, left, 20 * upper + 2 * lower)
-
       if not left[1].has(lower) or not agree(places[0], upper, places[1], lower) { continue }
       for carry in 0..2 {
         invariant has_noted(used, places, left, 20 * upper + 2 * lower + carry)
@@ -190,19 +186,13 @@ pub fn narrowings(sheet: Sheet, column: Column) -> List<Narrowing>? {
 
   places = places_in(sheet, column)
   var left = [Values {}; 5]
-  for at, place in places {
-    invariant every done in 0..at { left[done] == left_in(sheet, places[done]) }
-
-    left[at] = left_in(sheet, place)
-  }
+  for at, place in places { left[at] = left_in(sheet, place) }
 
   used = values_used(places, left)
   prove every way: [Digit; 5] { is_way(way, sheet, column) == fits(way, places, left) }
   if used[0].is_empty() { return none }
   var found = List<Narrowing>()
   for at, place in places {
-    invariant every it in found { is_true_of(it, sheet, column) }
-
     row = place else continue
     prove every value: Digit { used[at].has(value) == is_used(sheet, column, row, value) }
     unused = left[at].minus(used[at])
