@@ -147,14 +147,32 @@ The cards:
   up to a column, its mark agrees with plain addition.
 - A friend's digits read back as they were saved, and get no cross while all of them are right.
 
+The sheet and Mr Grudge:
+
+- A row has left just what the rules above say. A leading zero is always struck, and a written digit
+  never is.
+- **He never strikes out a true value or writes a wrong digit,** and he changes just what his hint
+  names. A solved card gets no hint, and any other gets one.
+- **Whatever is written or struck, asking him again and again solves the card.** No hint panics.
+- A row that he wipes had a mistake, and he takes no other step while any row has one. A digit that
+  he writes was the only one left. For each row that a column's hint names, he leaves just the values
+  that its ways use. A digit that a trial or a long audit strikes was left, and is wrong. **The rest
+  of a trial's reason is only tested,** as is the wording of them all.
+- Recording a change adds its help to the counts, and takes none away. Joining unsaved work with
+  another tab's counts the help of both, and what they share once. That the page records every hint
+  and reveal is only tested.
+- The cake is the gateau just if both counts are 0, and seed cake just if there has been a reveal.
+
 ### Where the proofs stop
 
-They cover the functions in site/src/rules, for calls that return. An audit and a deal are proved to
-end, but not to be quick, and no call is proved free of panics. The page's views, timers and storage
-are outside them. Two facts that they use are worked out by the build: that the vocabulary has no
-repeats, and that the house puzzle is unique and made from it.
+They cover the functions in site/src/rules, for calls that return. An audit, a deal and a hint are
+proved to end, but not to be quick, and only a hint is proved free of panics. The page's views,
+timers and storage are outside them. Two facts that they use are worked out by the build: that the
+vocabulary has no repeats, and that the house puzzle is unique and made from it.
 
-All 99,999 trolleys have been dealt once, by a native build of the dealer, and none panicked.
+All 99,999 trolleys have been dealt once, by a native build of the dealer, and none panicked. Mr Grudge
+has solved 606 cards in the built page, in Chromium on a desktop. That took 20,559 presses, and the
+slowest took 40 ms.
 
 ### Only tested
 
@@ -164,6 +182,11 @@ All 99,999 trolleys have been dealt once, by a native build of the dealer, and n
   working strikes out the digits that it should.
 - That a card draws each mark under its own column. Which letter is revealed, and that its digit is
   right.
+- That Mr Grudge takes the first step that applies, with the right row, column or digit, and strikes
+  all that a column rules out. Which digits would follow in a trial, where it fails, and that a long
+  audit comes only when no trial does. Each hint is compared with a
+  [plain model](site/src/rules/grudge_model.tests) on six cards, from blank and from random muddles.
+- The grade, the order of the rows, what a tap does, and that strikes and counts read back as saved.
 - That a digit goes to the letter that was chosen last, and nowhere after a stray letter. That's in
   either case and wherever the focus is, unless a dialog is open. Runs of typing and tapping are
   compared with a plain model.
@@ -175,8 +198,9 @@ All 99,999 trolleys have been dealt once, by a native build of the dealer, and n
 - That unsaved work lasts from screen to screen, and is saved by the next change that can be. Runs of
   play are compared with a plain model while storage fills and empties, and another tab saves.
   Blocked storage has no test, and was tried by hand in Chromium.
-- That a printed card shows no digit, tick or cross. That's tried with Chromium's print styles, and
-  not on paper.
+- That a printed card shows no written digit, tick, cross or hint, and that the largest fits one page.
+  That's tried with Chromium's print styles, and not on paper. That its sheet looks blank has no
+  test, and was checked by hand, by comparing pictures.
 - All else that the page draws and says.
 
 The animations have no tests.
@@ -191,7 +215,14 @@ The animations have no tests.
 - A page keeps the trolley of the day that it was opened on, so midnight doesn't end a game. The new
   day's is under Trolleys, or comes with the next visit.
 - If another tab saves while this one has unsaved work, their day books, hints and card boxes are
-  joined. Two sets of digits on one card can't be, so this tab keeps its own, and saves them next.
+  joined. Two sets of digits and strikes on one card can't be, so this tab keeps its own, and saves
+  them next. The help that each tab took is added up.
+- A value that's both struck and taken shows as struck, and a taken one can be tapped. A written
+  letter keeps its strikes, and its other digits are faded.
+- Choosing a letter doesn't change the card, so it leaves Mr Grudge's hint up. His words aren't
+  saved, and go if you leave the card. After a column, he highlights the rows that he struck in.
+- A trial follows steps 2 and 3 in their usual order, and names the first failure that it meets.
+- A card is graded afresh each time, which adds about 0.4 ms for each card in the box.
 - No verdict is saved or put in a link. Sums are audited again when they're read, and a card whose
   sum isn't unique, or has a word from outside the vocabulary, is refused.
 - A trolley is dealt by searching, which takes about 0.2 seconds on a desktop. The slowest of the first
@@ -206,9 +237,9 @@ The animations have no tests.
 
 | In site/src | What it has |
 |-|-|
-| rules/ | The game, with no vars or views. Start with sum.stet, audit.stet and trolley.stet |
+| rules/ | The game, with no vars or views. Start with sum.stet, audit.stet and trolley.stet. The hints are in grudge.stet |
 | office/ | The main screen. Its state is in sitting.stet |
-| cards/ | The puzzle card and the card box |
+| cards/ | The puzzle card, its sheet and the card box. A card's state is in solving.stet |
 | keeping.stet | Saving, and what's kept when that fails. Every save goes through it |
 | art/ | The staff and the cakes, in SVG |
 
@@ -219,4 +250,5 @@ that might have fitted:
   another, and a tap is quicker than a drag.
 - **widgets/tabs** switches panels in place, but these screens are links with their own addresses.
 - **extra/data_table** draws the day book but not the auditors' working, which is an SVG drawing
-  with nothing to sort.
+  with nothing to sort. Nor does it draw a card's sheet, whose rows are sets of buttons, of two
+  lengths and in a fixed order, with no columns to head.
