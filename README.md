@@ -8,6 +8,7 @@ Three fussy accountants turn the letters into digits, column by column, and stam
   nine, and the gateau for exactly one.
 - Three gateaux clear the top shelf, or all of them on a trolley that has fewer. A cherry marks a
   sum that's one word away from a gateau, and Dot the tea lady gives hints.
+- Before play begins, Dot will swap one of the trolley's words for another that you'd like.
 - Each gateau comes with a puzzle card. Send its link or print it. A friend solves it by tapping, or
   by typing a letter and then a digit. It has a grade, a working sheet, and Mr Grudge to ask.
 - There's a trolley for each day, and 99,999 in all. Your progress stays in your browser.
@@ -23,6 +24,25 @@ It's written in Stet, whose pages are experimental. It has only been tried in Ch
 
 "Solution" is defined once, by `solves` in [sum.stet](site/src/rules/sum.stet), as ordinary addition
 of the numbers that the words spell.
+
+### Swapping a word
+
+**Swap a word** takes one of the trolley's nine words off, and puts another from the vocabulary in its
+place, marked as swapped. Capitals and surrounding spaces don't matter. As you type, Dot offers the
+first eight words, alphabetically, that begin that way and aren't on the trolley.
+
+She turns down a word that the office doesn't know, or that's on the trolley already. **She also turns
+down a swap that would leave no unique sum,** since every trolley has to hold one. She says why,
+nothing changes, and you may try again.
+
+- A trolley has one swap at a time. **Put it back** restores it as dealt, and allows another. Both
+  clear the slip, in every tab.
+- Once the day book has a sum or Dot has given a hint, the button goes and the words are fixed.
+- **A swap changes one word on one trolley, and a number still deals everyone the same words.** A
+  trolley's link carries no swap.
+- **Dot's count, her hints, the cherries and the goal go by the words that are on the trolley now.**
+- A gateau with the new word makes an ordinary card. The receipt and its copied result name the swap.
+- The swap is saved with the day book, and kept with it when the browser won't save.
 
 ### The marks on a card
 
@@ -97,9 +117,9 @@ and no hint.
 ### When the browser won't save
 
 **Moving about the page never loses cake, hints or digits.** If storage is full or blocked, the page
-warns, and keeps each trolley's day book and hints, each card's digits, strikes and counts, and the
-card box until it's closed or reloaded. Once saving works again, the next change to a trolley, a card
-or the box saves all of that one's work, and no other's.
+warns, and keeps each trolley's swap, day book and hints, each card's digits, strikes and counts, and
+the card box until it's closed or reloaded. Once saving works again, the next change to a trolley, a
+card or the box saves all of that one's work, and no other's.
 
 ### Proved
 
