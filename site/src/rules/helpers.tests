@@ -3,11 +3,18 @@ import ./card
 import ./key { Key }
 import ./sheet { Row, Sheet }
 import ./sum { Sum }
+import ./trolley { Swap }
 import ./word { Letter, Word }
 
 pub fn sum_of(text: Str) -> Sum { Sum.parse(text) else panic("{text} isn't a sum") }
 
 pub fn word_of(text: Str) -> Word { Word.parse(text) else panic("{text} isn't a word") }
+
+// The text is like "SCONE for SETTLE".
+pub fn swap_of(text: Str) -> Swap {
+  [new_word, "for", old_word] = text.words().list() else panic("{text} isn't a swap")
+  Swap { old_word: word_of(old_word), new_word: word_of(new_word) }
+}
 
 pub fn letter_of(name: Str) -> Letter { word_of(name).letters[0] }
 

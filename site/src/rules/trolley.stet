@@ -20,11 +20,15 @@ const planted_words = 2
 // The most sums that are tried in the search for one unique sum.
 const usual_patience = 5000
 
+pub data Swap { old_word: Word, new_word: Word }
+
 pub type Trolley {
   pub readonly number: TrolleyNumber,
   pub readonly words: List<Word>,
   // The unique sums that its words make.
   pub readonly puzzles: List<Puzzle>,
+  // It has none as it's dealt.
+  pub readonly swap: Swap? = none,
 }
   claim @puzzles.size >= 1
   claim every puzzle in @puzzles { can_be_stacked(puzzle.sum, @words) }
@@ -69,7 +73,7 @@ fn has_no_repeats(sum: Sum) -> Bool {
 }
 
 pub fn Trolley.deal(number: TrolleyNumber, patience: Int = usual_patience) -> Trolley {
-  claim result.number == number
+  claim result.number == number and result.swap is none
   claim terminates
 
   var rng = random.new(number)
@@ -87,7 +91,50 @@ pub fn Trolley.deal(number: TrolleyNumber, patience: Int = usual_patience) -> Tr
 
   // Sorting them hides which ones were planted together.
   words.sort_by(it => (it.size(), it.text()))
-  Trolley { number, puzzles: all_puzzles(words, first), words }
+  Trolley { number, puzzles: all_puzzles(words, [first]), words }
+}
+
+// Why Dot turns a swap down.
+pub type Refusal = has_a_swap | not_on_trolley | unknown_word | already_there | no_unique_sum
+
+pub fn Trolley.swapped(self, swap: Swap) -> Trolley fails Refusal {
+  // The new word takes the old one's place, and the other eight stay where they were.
+  claim if succeeds {
+    result.number == @number and result.swap == some(swap) and every at in 0..9 {
+      result.words[at] == if @words[at] == swap.old_word { swap.new_word } else { @words[at] }
+    }
+  }
+
+  claim succeeds == allows(self, swap)
+  claim if fails :has_a_swap { @swap is not none }
+  claim if fails :not_on_trolley { not @words.has(swap.old_word) }
+  claim if fails :unknown_word { not vocabulary.words.has(swap.new_word) }
+  claim if fails :already_there { @words.has(swap.new_word) }
+  claim if fails :no_unique_sum { not leaves_a_unique_sum(swap, @words) }
+
+  if @swap is not none { fail Refusal.has_a_swap }
+  place = @words.find(swap.old_word) else fail Refusal.not_on_trolley
+  if not vocabulary.words.has(swap.new_word) { fail Refusal.unknown_word }
+  if @words.has(swap.new_word) { fail Refusal.already_there }
+
+  var words = copy @words
+  words[place] = swap.new_word
+  puzzles = all_puzzles(words, @puzzles.filter(it => is_made_from(it.sum, words)))
+  if puzzles.is_empty() { fail Refusal.no_unique_sum }
+  Trolley { number: @number, words, puzzles, swap }
+}
+
+pub spec fn allows(trolley: Trolley, swap: Swap) -> Bool {
+  trolley.swap is none
+    and trolley.words.has(swap.old_word)
+    and vocabulary.words.has(swap.new_word)
+    and not trolley.words.has(swap.new_word)
+    and leaves_a_unique_sum(swap, trolley.words)
+}
+
+spec fn leaves_a_unique_sum(swap: Swap, words: [Word]) -> Bool {
+  spec after = words.map(it => if it == swap.old_word { swap.new_word } else { it })
+  any sum: Sum { can_be_stacked(sum, after) and is_unique(sum) }
 }
 
 // A trolley starts from this if the search for its first sum runs out of patience.
@@ -157,9 +204,11 @@ fn fill_up(edit rng: Rng, edit words: List<Word>) {
   }
 }
 
-fn all_puzzles(words: [Word], first: Puzzle) -> List<Puzzle> {
-  proved require words.all_distinct(it => it) and can_be_stacked(first.sum, words)
-  claim result.size >= 1 and lists_each_once(result)
+// Those that are known already come first, and aren't audited again.
+fn all_puzzles(words: [Word], known: [Puzzle]) -> List<Puzzle> {
+  proved require words.all_distinct(it => it) and lists_each_once(known)
+  proved require every puzzle in known { can_be_stacked(puzzle.sum, words) }
+  claim result.size >= known.size and lists_each_once(result)
   claim every puzzle in result { can_be_stacked(puzzle.sum, words) }
   claim every sum: Sum {
     if can_be_stacked(sum, words) { is_covered(sum, result) }
@@ -168,18 +217,19 @@ fn all_puzzles(words: [Word], first: Puzzle) -> List<Puzzle> {
     alike_sums_have_the_same_answers(sum, Sum { ..sum, upper: sum.lower, lower: sum.upper })
   }
 
-  var puzzles: List<Puzzle> = [first]
+  var puzzles: List<Puzzle> = known
   for lower in 0..words.size {
-    invariant is_listed_up_to(puzzles, first, words, lower, 0, 0)
+    invariant is_listed_up_to(puzzles, known, words, lower, 0, 0)
 
     for upper in lower + 1..words.size {
-      invariant is_listed_up_to(puzzles, first, words, lower, upper, 0)
+      invariant is_listed_up_to(puzzles, known, words, lower, upper, 0)
 
       for total in 0..words.size {
-        invariant is_listed_up_to(puzzles, first, words, lower, upper, total)
+        invariant is_listed_up_to(puzzles, known, words, lower, upper, total)
 
         sum = Sum { upper: words[upper], lower: words[lower], total: words[total] }
-        if not sum.is_same_as(first.sum) and puzzle_from(sum) is some(found) { puzzles.push(found) }
+        if known.any(it => sum.is_same_as(it.sum)) { continue }
+        if puzzle_from(sum) is some(found) { puzzles.push(found) }
       }
     }
   }
@@ -187,20 +237,23 @@ fn all_puzzles(words: [Word], first: Puzzle) -> List<Puzzle> {
   puzzles
 }
 
-// The puzzles are the first, and then just the other unique sums that come before these positions.
+// The puzzles are the known ones, and then just the other unique sums that come before these
+// positions.
 spec fn is_listed_up_to(
   puzzles: [Puzzle],
-  first: Puzzle,
+  known: [Puzzle],
   words: [Word],
   lower: Int,
   upper: Int,
   total: Int,
 ) -> Bool {
-  puzzles.size >= 1
-    and puzzles[0].sum == first.sum
+  puzzles.size >= known.size
+    and (every at in 0..known.size { puzzles[at].sum == known[at].sum })
     and lists_each_once(puzzles)
     and (every puzzle in puzzles { can_be_stacked(puzzle.sum, words) })
-    and (every at in 1..puzzles.size { comes_before(puzzles[at].sum, words, lower, upper, total) })
+    and (every at in known.size..puzzles.size {
+      comes_before(puzzles[at].sum, words, lower, upper, total)
+    })
     and every sum: Sum {
       if can_be_stacked(sum, words) and comes_before(sum, words, lower, upper, total) {
         is_covered(sum, puzzles)

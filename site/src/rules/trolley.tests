@@ -1,6 +1,7 @@
 import codec
+import random
 import sha256
-import ./helpers { sum_of }
+import ./helpers { sum_of, swap_of }
 
 // This audits every arrangement of three words, with none of the dealer's shortcuts.
 fn unique_sums(words: [Word]) -> List<Sum> {
@@ -70,4 +71,47 @@ test "a dealer who finds nothing falls back on the house puzzle" {
 
 test "the vocabulary lists no word twice" {
   expect Set.of(vocabulary.words).size == vocabulary.words.size
+}
+
+test "a swap puts the new word in the old one's place, and the sums are counted afresh" {
+  (swap, words, count) = each(
+    ("SCONE for SETTLE", "TEN USE LEND NEST SEED LATER LATTE LEASE SCONE", 6),
+    ("TREAT for SETTLE", "TEN USE LEND NEST SEED LATER LATTE LEASE TREAT", 8),
+    ("CAKE for SEED", "TEN USE LEND NEST CAKE LATER LATTE LEASE SETTLE", 2),
+    ("TREAT for NEST", "TEN USE LEND TREAT SEED LATER LATTE LEASE SETTLE", 4),
+  )
+  trolley = Trolley.deal(4).swapped(swap_of(swap))
+  expect trolley.words.map(it => it.text()).join(" ") == words and trolley.puzzles.size == count
+}
+
+test "a swap is turned down for the reason that applies" {
+  four = Trolley.deal(4)
+  expect four.swapped(swap_of("SCONE for CAKE")) fails Refusal.not_on_trolley
+  expect four.swapped(swap_of("ZEBRA for SETTLE")) fails Refusal.unknown_word
+  expect four.swapped(swap_of("NEST for SETTLE")) fails Refusal.already_there
+  expect four.swapped(swap_of("SETTLE for SETTLE")) fails Refusal.already_there
+  once = four.swapped(swap_of("SCONE for SETTLE"))
+  expect once.swapped(swap_of("CAKE for SEED")) fails Refusal.has_a_swap
+}
+
+// Both of trolley 7's unique sums need EEL and RARE.
+test "a swap is made just if it leaves a unique sum, and then the trolley lists them all" {
+  set_time_limit(120s)
+  trolley = Trolley.deal(7)
+  var rng = random.new(each(1..=6))
+  old_word = trolley.words[each(0, 5, 8)]
+  new_word = rng.sample(vocabulary.words.filter(it => not trolley.words.has(it)), 1)[0]
+  expected = unique_sums(trolley.words.filter(it => it != old_word) + [new_word])
+  swap = Swap { old_word, new_word }
+  if expected.is_empty() {
+    expect trolley.swapped(swap) fails Refusal.no_unique_sum
+  } else {
+    puzzles = trolley.swapped(swap).puzzles
+    expect expected.size == 2 * puzzles.size
+    expect expected.all(sum => puzzles.count(it => it.sum.is_same_as(sum)) == 1)
+  }
+}
+
+test "a swap that would leave no unique sum is turned down" {
+  expect Trolley.deal(7).swapped(swap_of("SUGAR for EEL")) fails Refusal.no_unique_sum
 }
