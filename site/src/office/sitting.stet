@@ -1,12 +1,11 @@
 // The state of play at one trolley.
-import json { Json }
 import storage
 import ../cards/collection
 import ../keeping
 import ../rules/daybook { Daybook, goal_for }
 import ../rules/desk { Desk }
 import ../rules/hints
-import ../rules/lists
+import ../rules/progress { Progress }
 import ../rules/slip { Line, Slip }
 import ../rules/sum { Sum }
 import ../rules/trolley { Trolley, TrolleyNumber }
@@ -15,21 +14,18 @@ import ../rules/word { Word }
 const time_for_a_column = 380ms
 const time_to_admire_the_gateau = 2s
 
-data Saved { sums: List<Text> = [], whispers: List<Text> = [] }
-Saved is Json
-
-fn joined(saved: Saved, unsaved: Saved, _shared: Saved) -> Saved {
-  Saved {
-    sums: lists.joined(saved.sums, unsaved.sums),
-    whispers: lists.joined(saved.whispers, unsaved.whispers),
-  }
-}
-
 pub helper sitting(number: TrolleyNumber) {
-  pub live trolley = Trolley.deal(number)
+  live dealt = Trolley.deal(number)
   live key = "trolley-{number}"
-  live stored = storage.slot(@key, Saved {})
-  live saved = keeping.kept(@key, @stored, joined)
+  live stored = storage.slot(@key, Progress {})
+
+  live saved = keeping.kept(@key, @stored, (saved, unsaved, shared) => {
+    progress.joined(@dealt, saved, unsaved, shared)
+  })
+
+  // This stands between them so that a new sum or hint doesn't have the trolley searched again.
+  live swap = @saved.value.swap
+  pub live trolley = progress.trolley_after(@dealt, @swap)
   pub live book = Daybook.read(@trolley, @saved.value.sums)
   pub live unfound = hints.unfound(@trolley, @book)
   pub live whisper = hints.whisper(@unfound, @saved.value.whispers)

@@ -95,7 +95,13 @@ pub fn Trolley.deal(number: TrolleyNumber, patience: Int = usual_patience) -> Tr
 }
 
 // Why Dot turns a swap down.
-pub type Refusal = has_a_swap | not_on_trolley | unknown_word | already_there | no_unique_sum
+pub type Refusal =
+  | play_has_begun
+  | has_a_swap
+  | not_on_trolley
+  | unknown_word
+  | already_there
+  | no_unique_sum
 
 pub fn Trolley.swapped(self, swap: Swap) -> Trolley fails Refusal {
   // The new word takes the old one's place, and the other eight stay where they were.
@@ -106,6 +112,7 @@ pub fn Trolley.swapped(self, swap: Swap) -> Trolley fails Refusal {
   }
 
   claim succeeds == allows(self, swap)
+  claim never fails :play_has_begun
   claim if fails :has_a_swap { @swap is not none }
   claim if fails :not_on_trolley { not @words.has(swap.old_word) }
   claim if fails :unknown_word { not vocabulary.words.has(swap.new_word) }
