@@ -25,7 +25,8 @@ pub helper kept<T: Json + Copy + Owned>(key: Str, stored: storage.slot<T>, join:
     stored.value
   }
 
-  pub fn change(make_change: fn(edit T)) {
+  // If `make_change` fails, nothing is saved or kept.
+  pub fn change<E>(make_change: fn(edit T) fails E) fails E {
     stored.read_again()
     var next = copy @value
     make_change(edit next)

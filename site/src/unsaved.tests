@@ -232,7 +232,7 @@ test "over a run of play, only a reload loses work, and only what no later chang
       }
       :ask_dot => {
         wheel_in(tab, round.number)
-        tab.click(css(".hatch button"))
+        tab.click(css(".hatch button:first-of-type"))
         shown.books[which].hints += 1
         if not is_full { saved.books[which] = shown.books[which] }
       }

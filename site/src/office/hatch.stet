@@ -1,10 +1,21 @@
 // The serving hatch, where Dot the tea lady says how much is left to find, and drops hints.
+import widgets/toasts
 import ../art/staff { Portrait }
 import ../rules/daybook { goal_for }
 import ./sitting { sitting }
+import ./swap_dialog { SwapDialog, reason_for }
 
 pub view Hatch(play: sitting) {
   live words_given = play.whisper?.words_given else 0
+  var is_swapping = false
+
+  fn swap_or_put_back() {
+    if play.trolley.swap is none {
+      @is_swapping = true
+    } else {
+      play.put_back() catch refusal { toasts.show(reason_for(refusal)) }
+    }
+  }
 
   <section class="hatch" aria-label="Dot, the tea lady">
     <div class="window">
@@ -26,11 +37,20 @@ pub view Hatch(play: sitting) {
           if @words_given == 0 { "Ask Dot for a hint" } else { "Ask for another word" }
         </button>
       }
+      // It's one button, so that it keeps the focus as its label changes.
+      if not play.has_begun {
+        <button class="small" on.click={swap_or_put_back()}>
+          if play.trolley.swap is none { "Swap a word" } else { "Put it back" }
+        </button>
+      }
       if play.is_cleared {
         <button class="small" on.click={play.show_receipt(true)}>"Receipt"</button>
       }
     </div>
   </section>
+  if @is_swapping {
+    <SwapDialog play={play} on.close={@is_swapping = false}/>
+  }
 }
 
 fn gossip(total: Int, left: Int, goal: Int) -> Text {

@@ -1,9 +1,7 @@
-import test_tabs { BrowserTab, css, wait }
-import ./helpers { audit, open_trolley_four }
+import test_tabs { css, wait }
+import ./helpers { audit, dot_says, open_trolley_four }
 
 with test_tabs
-
-fn dot_says(tab: BrowserTab) -> Text { tab.texts(css(".gossip")).join("") }
 
 test "Dot gives a sum away a word at a time, and stops once it's found" {
   tab = open_trolley_four()

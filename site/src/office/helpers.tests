@@ -1,4 +1,4 @@
-import test_tabs { BrowserTab, css, open_tab, wait }
+import test_tabs { BrowserTab, css, open_tab, role, wait }
 
 // Its words are TEN USE LEND NEST SEED LATER LATTE LEASE SETTLE.
 pub fn open_trolley_four() -> BrowserTab { open_tab("/?trolley=4") }
@@ -25,3 +25,25 @@ pub fn audit(tab: BrowserTab, words: Str) {
 }
 
 pub fn remark(tab: BrowserTab) -> Text { tab.texts(css(".remark")).join("") }
+
+pub fn dot_says(tab: BrowserTab) -> Text { tab.texts(css(".gossip")).join("") }
+
+// The trolley's words, with a star on one that's marked as swapped.
+pub fn shelves(tab: BrowserTab) -> Text {
+  tab.texts(css(".shelf")).map(it => it.replace(" ", "").replace("Swapped", "*")).join(" ")
+}
+
+pub fn choose_to_swap(tab: BrowserTab, old_word: Str) {
+  tab.click("Swap a word")
+  tab.click(role(:radio, old_word))
+}
+
+pub fn swap(tab: BrowserTab, old_word: Str, typed: Str) {
+  choose_to_swap(tab, old_word)
+  tab.type("Put on", typed)
+  tab.click("Swap")
+}
+
+pub fn offers_no_swap(tab: BrowserTab) -> Bool {
+  not tab.is_visible("Swap a word") and not tab.is_visible("Put it back")
+}

@@ -8,7 +8,7 @@ import ../rules/hints
 import ../rules/progress { Progress }
 import ../rules/slip { Line, Slip }
 import ../rules/sum { Sum }
-import ../rules/trolley { Trolley, TrolleyNumber }
+import ../rules/trolley { Swap, Trolley, TrolleyNumber }
 import ../rules/word { Word }
 
 const time_for_a_column = 380ms
@@ -30,6 +30,7 @@ pub helper sitting(number: TrolleyNumber) {
   pub live unfound = hints.unfound(@trolley, @book)
   pub live whisper = hints.whisper(@unfound, @saved.value.whispers)
   pub live hints_taken = @saved.value.whispers.size
+  pub live has_begun = @saved.value.has_begun(@trolley)
   pub live is_cleared = @book.slices_of(:gateau) >= goal_for(@trolley)
   pub var is_receipt_open = false
   pub var desk = Desk(Slip())
@@ -70,6 +71,16 @@ pub helper sitting(number: TrolleyNumber) {
   fn start_from(fresh: Slip) {
     ring.stop()
     @desk = Desk(fresh)
+  }
+
+  pub fn make_swap(swap: Swap) {
+    @saved.change(it => it.make_swap(@dealt, swap))
+    clear()
+  }
+
+  pub fn put_back() {
+    @saved.change(it => it.put_back(@dealt))
+    clear()
   }
 
   pub action ring() {

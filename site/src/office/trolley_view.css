@@ -57,6 +57,7 @@ h2 {
 }
 
 .shelf {
+  position: relative;
   padding: 20px 5px 9px;
   background: var(--rail) bottom / 100% 9px no-repeat;
 }
@@ -86,6 +87,21 @@ h2 {
   background: #ffffff38;
   box-shadow: none;
   color: #4d4636;
+}
+
+/* It's a ticket on the edge of the shelf. */
+.swapped {
+  position: absolute;
+  bottom: -1px;
+  left: 50%;
+  padding: 0 6px;
+  border-radius: 3px;
+  background: var(--red-ink);
+  color: #fff;
+  font: 700 0.7rem / 1.4 var(--font-heading);
+  letter-spacing: 0.04em;
+  translate: -50%;
+  pointer-events: none;
 }
 
 .wheels {

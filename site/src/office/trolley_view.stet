@@ -9,14 +9,17 @@ pub view TrolleyView(play: sitting) {
     <h2>"Trolley No. {play.trolley.number}"</h2>
     <div class="shelves">
       for one in play.trolley.words key one.text() {
+        is_swapped = play.trolley.swap?.new_word == one
         <div class="shelf">
           <button
             class="plain word"
             aria-pressed={play.desk.slip.line_of(one) is not none}
+            aria-describedby={if is_swapped { "swapped" }}
             on.click={play.pick(one)}
           >
             {one.text()}
           </button>
+          if is_swapped { <small id="swapped" class="swapped">"Swapped"</small> }
         </div>
       }
     </div>
