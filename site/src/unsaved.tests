@@ -2,23 +2,15 @@
 import json
 import random
 import test_tabs { BrowserTab, css, open_blank_tab, open_tab, wait }
-import ./office/helpers { audit, open_trolley_four, pick }
+import ./office/helpers { audit, day_book, open_trolley_four, pick, wheel_in }
 
 with test_tabs
 
 const warning = "Your changes couldn't be saved on this device."
 
-fn wheel_in(tab: BrowserTab, number: Int) {
-  tab.click("Trolleys")
-  tab.type("Or any number from 1 to 99,999", "{number}")
-  tab.click("Wheel it in")
-}
-
 fn open_box(tab: BrowserTab) { tab.click(css("a[href='?box']")) }
 
 fn boxes(tab: BrowserTab) -> Text { tab.texts(css(".box")).join("").replace(" ", "") }
-
-fn day_book(tab: BrowserTab) -> List<Text> { tab.texts(css(".again")) }
 
 test "with storage full, cake, hints and digits outlast a tour, and are saved once there's room" {
   set_time_limit(120s)

@@ -3,6 +3,12 @@ import test_tabs { BrowserTab, css, open_tab, role, wait }
 // Its words are TEN USE LEND NEST SEED LATER LATTE LEASE SETTLE.
 pub fn open_trolley_four() -> BrowserTab { open_tab("/?trolley=4") }
 
+pub fn wheel_in(tab: BrowserTab, number: Int) {
+  tab.click("Trolleys")
+  tab.type("Or any number from 1 to 99,999", "{number}")
+  tab.click("Wheel it in")
+}
+
 pub fn pick(tab: BrowserTab, words: Str) {
   for text in words.words() { tab.click(css(".word", text: text)) }
 }
@@ -25,6 +31,8 @@ pub fn audit(tab: BrowserTab, words: Str) {
 }
 
 pub fn remark(tab: BrowserTab) -> Text { tab.texts(css(".remark")).join("") }
+
+pub fn day_book(tab: BrowserTab) -> List<Text> { tab.texts(css(".again")) }
 
 pub fn dot_says(tab: BrowserTab) -> Text { tab.texts(css(".gossip")).join("") }
 

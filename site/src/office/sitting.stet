@@ -8,7 +8,7 @@ import ../rules/hints
 import ../rules/progress { Progress }
 import ../rules/slip { Line, Slip }
 import ../rules/sum { Sum }
-import ../rules/trolley { Swap, Trolley, TrolleyNumber }
+import ../rules/trolley { Swap, Trolley, TrolleyNumber, is_made_from }
 import ../rules/word { Word }
 
 const time_for_a_column = 380ms
@@ -49,6 +49,13 @@ pub helper sitting(number: TrolleyNumber) {
     and hints.is_one_word_from(current.audit.sum, @unfound)
 
   pub live can_ring = @desk.slip.sum() is not none and @desk.hearing is none
+
+  // Another tab's swap clears this tab's slip too.
+  task follow_the_words {
+    restart on @trolley.words
+
+    clear()
+  }
 
   pub fn pick(picked: Word) {
     ring.stop()
@@ -102,6 +109,10 @@ pub helper sitting(number: TrolleyNumber) {
 
   fn enter_in_book() {
     sum = @desk.stamped() else return
+
+    // A word may have been swapped during the audit, from another screen or another tab.
+    @stored.read_again()
+    if not is_made_from(sum, @trolley.words) { return }
     @was_in_book = @book.has(sum)
     if not @was_in_book { @saved.change(it => it.sums.push(sum.text())) }
     if @desk.hearing?.verdict() == :exactly_one { collection.add(sum) }
@@ -110,6 +121,7 @@ pub helper sitting(number: TrolleyNumber) {
   pub fn show_receipt(is_open: Bool) { @is_receipt_open = is_open }
 
   pub fn ask_dot() {
+    @stored.read_again()
     text = @whisper?.sum.text() else return
     @saved.change(it => it.whispers.push(copy text))
   }
