@@ -69,11 +69,31 @@ pub view Rules(on.close) {
         "Pick a line to rub it out, and try another."
       </li>
     </ul>
+    <SwapRules/>
     <CardRules/>
     <footer class="in-view">
       <button class="primary" on.click={on.close()}>"Understood"</button>
     </footer>
   </Dialog>
+}
+
+view SwapRules() {
+  <h3>"Swapping a word"</h3>
+  <ul>
+    <li>
+      "Before play begins, ask Dot to " <b>"Swap a word"</b>
+      ". Choose one from the trolley, and type another that the office knows. "
+      "She won’t take one that’s there already, or leave you with no gateau to find."
+    </li>
+    <li>
+      "A trolley has one swap at a time. " <b>"Put it back"</b>
+      " restores it as dealt. Once the day book has a sum or Dot has given a hint, the words are fixed."
+    </li>
+    <li>
+      "Her count, her hints, the cherries and the goal go by the words that are there now. "
+      "A card with the new word opens for anyone, but a trolley’s link carries no swap."
+    </li>
+  </ul>
 }
 
 view CardRules() {

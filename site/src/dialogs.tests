@@ -85,13 +85,13 @@ test "\"Today's\" is the date's trolley at any time, and midnight doesn't end th
   }
 }
 
-test "the rules explain the sheet, Mr Grudge, the grade and the cake, and open at their top" {
+test "the rules explain swaps, the sheet, Mr Grudge, the grade and the cake, and open at their top" {
   set_time_limit(120s)
   tab = open_tab("/?card=SEND-MORE-MONEY")
   tab.resize(360, 640)
   tab.click("Rules")
   expect tab.texts(css("dialog h3"))[1..]
-    == ["The working sheet", "Asking Mr Grudge", "A card’s grade and its cake"]
+    == ["Swapping a word", "The working sheet", "Asking Mr Grudge", "A card’s grade and its cake"]
   expect tab.bounding_box(css("dialog h2")).y >= 0.0
   expect not tab.overflows_horizontally(css("dialog"))
 }

@@ -8,13 +8,19 @@ import ./sitting { sitting }
 
 pub view Receipt(play: sitting) {
   live number = play.trolley.number
+  live title = if play.trolley.swap is some(swap) {
+    "Trolley No. {@number} ({swap.new_word.text()} for {swap.old_word.text()})"
+  } else {
+    "Trolley No. {@number}"
+  }
+
   live audits = play.book.entries.size
 
   fn boast() -> Text {
     gateaux = play.book.slices_of(:gateau).with_noun("gateau", "gateaux")
     effort =
       "{@audits.with_noun("audit", "audits")} and {play.hints_taken.with_noun("hint", "hints")}"
-    "Cake Trolley No. {@number}: {gateaux} from {effort}. {sharing.link("?trolley={@number}")}"
+    "Cake {@title}: {gateaux} from {effort}. {sharing.link("?trolley={@number}")}"
   }
 
   <Dialog class="receipt" aria-labelledby="receipt" on.close={play.show_receipt(false)}>
@@ -22,7 +28,7 @@ pub view Receipt(play: sitting) {
       for _ in 0..goal_for(play.trolley) { <Slice cake={:gateau} width="88"/> }
     </div>
     <h2 id="receipt">"Top shelf cleared"</h2>
-    <p>"Received from Trolley No. {@number}, with the office’s grudging admiration:"</p>
+    <p>"Received from {@title}, with the office’s grudging admiration:"</p>
     <dl>
       for cake in Cake.all {
         <div><dt>{cake.title}</dt><dd>{play.book.slices_of(cake)}</dd></div>
