@@ -1,9 +1,8 @@
 // What's saved of a trolley.
 import json { Json }
-import ./daybook { Daybook }
 import ./lists
 import ./sum { Sum }
-import ./trolley { Refusal, Swap, Trolley, allows, is_made_from }
+import ./trolley { Refusal, Swap, Trolley, allows, can_be_stacked, comes_of, is_made_from }
 import ./word { Word }
 
 pub data SavedSwap { old_word: Text, new_word: Text }
@@ -19,7 +18,7 @@ spec fn saved_form(swap: Swap) -> SavedSwap {
 // A saved swap is checked just as a typed one is, and is ignored if Dot would have turned it down.
 pub fn trolley_after(dealt: Trolley, saved: SavedSwap?) -> Trolley {
   claim every swap: Swap {
-    if saved == some(saved_form(swap)) and allows(dealt, swap) { result.swap == some(swap) }
+    if saved == some(saved_form(swap)) and allows(dealt, swap) { comes_of(result, dealt, swap) }
   }
 
   claim identical(result, dealt)
@@ -33,7 +32,9 @@ pub fn trolley_after(dealt: Trolley, saved: SavedSwap?) -> Trolley {
 
 // Whether the day book has a sum, or Dot has given a hint.
 pub fn Progress.has_begun(self, trolley: Trolley) -> Bool {
-  claim result == (@whispers.size > 0 or Daybook.read(trolley, @sums).entries.size > 0)
+  claim result
+    == (@whispers.size > 0
+      or any sum: Sum { @sums.has(sum.text()) and can_be_stacked(sum, trolley.words) })
 
   not @whispers.is_empty() or @sums.any(text => is_sum_on(text, trolley))
 }
@@ -46,7 +47,7 @@ pub fn Progress.make_swap(edit self, dealt: Trolley, swap: Swap) fails Refusal {
   spec before = trolley_after(dealt, old @swap)
   claim succeeds == (not (old self).has_begun(before) and allows(before, swap))
   claim if fails { identical(self, old self) }
-  claim if succeeds { trolley_after(dealt, @swap).swap == some(swap) }
+  claim if succeeds { comes_of(trolley_after(dealt, @swap), dealt, swap) }
   claim @sums == old @sums and @whispers == old @whispers
 
   trolley = trolley_after(dealt, @swap)
@@ -70,8 +71,13 @@ pub fn joined(dealt: Trolley, saved: Progress, unsaved: Progress, shared: Progre
   spec theirs = trolley_after(dealt, saved.swap)
   spec ours = trolley_after(dealt, unsaved.swap)
   spec both = trolley_after(dealt, result.swap)
+  claim result.sums == lists.joined(saved.sums, unsaved.sums)
+  claim result.whispers == lists.joined(saved.whispers, unsaved.whispers)
   claim result.swap == saved.swap or result.swap == unsaved.swap
   claim if saved == shared and not saved.has_begun(theirs) { result.swap == unsaved.swap }
+  claim if saved.has_begun(theirs) and keeps_its_words(unsaved, ours, theirs) {
+    result.swap == saved.swap
+  }
 
   // No saved sum or hint loses a word. Nor does an unsaved one, unless a saved one would instead.
   claim keeps_its_words(saved, theirs, both)
@@ -91,9 +97,7 @@ pub fn joined(dealt: Trolley, saved: Progress, unsaved: Progress, shared: Progre
 spec fn keeps_its_words(progress: Progress, before: Trolley, after: Trolley) -> Bool {
   every sum: Sum {
     spec is_noted = progress.sums.has(sum.text()) or progress.whispers.has(sum.text())
-    if is_noted and trolley.can_be_stacked(sum, before.words) {
-      trolley.can_be_stacked(sum, after.words)
-    }
+    if is_noted and can_be_stacked(sum, before.words) { can_be_stacked(sum, after.words) }
   }
 }
 

@@ -104,13 +104,7 @@ pub type Refusal =
   | no_unique_sum
 
 pub fn Trolley.swapped(self, swap: Swap) -> Trolley fails Refusal {
-  // The new word takes the old one's place, and the other eight stay where they were.
-  claim if succeeds {
-    result.number == @number and result.swap == some(swap) and every at in 0..9 {
-      result.words[at] == if @words[at] == swap.old_word { swap.new_word } else { @words[at] }
-    }
-  }
-
+  claim if succeeds { comes_of(result, self, swap) }
   claim succeeds == allows(self, swap)
   claim never fails :play_has_begun
   claim if fails :has_a_swap { @swap is not none }
@@ -126,9 +120,22 @@ pub fn Trolley.swapped(self, swap: Swap) -> Trolley fails Refusal {
 
   var words = copy @words
   words[place] = swap.new_word
+  prove words == with_swap(@words, swap)
   puzzles = all_puzzles(words, @puzzles.filter(it => is_made_from(it.sum, words)))
   if puzzles.is_empty() { fail Refusal.no_unique_sum }
+  prove can_be_stacked(puzzles[0].sum, words) and is_unique(puzzles[0].sum)
   Trolley { number: @number, words, puzzles, swap }
+}
+
+// The new word has the old one's place, and the other eight are where they were.
+pub spec fn comes_of(after: Trolley, before: Trolley, swap: Swap) -> Bool {
+  after.number == before.number
+    and after.swap == some(swap)
+    and after.words == with_swap(before.words, swap)
+}
+
+spec fn with_swap(words: [Word], swap: Swap) -> [Word] {
+  words.map(it => if it == swap.old_word { swap.new_word } else { it })
 }
 
 pub spec fn allows(trolley: Trolley, swap: Swap) -> Bool {
@@ -140,8 +147,9 @@ pub spec fn allows(trolley: Trolley, swap: Swap) -> Bool {
 }
 
 spec fn leaves_a_unique_sum(swap: Swap, words: [Word]) -> Bool {
-  spec after = words.map(it => if it == swap.old_word { swap.new_word } else { it })
-  any sum: Sum { can_be_stacked(sum, after) and is_unique(sum) }
+  any sum: Sum {
+    can_be_stacked(sum, with_swap(words, swap)) and is_unique(sum)
+  }
 }
 
 // A trolley starts from this if the search for its first sum runs out of patience.
