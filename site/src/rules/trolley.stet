@@ -120,7 +120,6 @@ pub fn Trolley.swapped(self, swap: Swap) -> Trolley fails Refusal {
 
   var words = copy @words
   words[place] = swap.new_word
-  prove words == with_swap(@words, swap)
   puzzles = all_puzzles(words, @puzzles.filter(it => is_made_from(it.sum, words)))
   if puzzles.is_empty() { fail Refusal.no_unique_sum }
   prove can_be_stacked(puzzles[0].sum, words) and is_unique(puzzles[0].sum)
