@@ -138,7 +138,7 @@ The audit:
   number of solutions.
 - A sum that's objected to, for its length or for too many letters, has that fault and no solution.
 
-The trolley:
+The trolley, as dealt or with a swap:
 
 - **Every trolley holds at least one unique sum,** made of three different words that are on it.
 - It has nine different words, all from the vocabulary.
@@ -147,12 +147,25 @@ The trolley:
 - Dot counts and hints from a list of just those that aren't in the day book yet. A sum from the
   slip is one word away just if changing one of its words would make a sum on that list.
 
+The swap:
+
+- **It puts the new word in the old one's place, and leaves the other eight and the number alone.** A
+  trolley is dealt with none, and putting it back gives the trolley as dealt.
+- It's made just if play hasn't begun, no swap stands, the old word is on the trolley, the new one is
+  in the vocabulary but not on the trolley, and a unique sum is left. A word can be put back just if
+  play hasn't begun. Neither touches the sums or the hints, and a refusal changes nothing.
+- A saved swap reads back, and one that the dealt trolley doesn't allow is ignored.
+- When unsaved work is joined with another tab's, no saved sum or hint loses a word from the trolley.
+  Nor does an unsaved one, unless a saved one would instead.
+- Dot offers at most eight words, all from the vocabulary and none on the trolley. Which ones, and
+  their order, are only tested.
+
 The cake:
 
 - A sum's entry has its true number of solutions. It earns the gateau for one, Battenberg for two to
   nine, seed cake for ten or more, and nothing for none.
 - The day book has every saved sum that can be stacked from its trolley, and no other. So a sum that
-  has been saved keeps its cake, whatever else is saved with it.
+  has been saved keeps its cake, whatever other sums are saved with it.
 - It has no sum twice, even with the two upper words swapped.
 - Joining a saved list of sums or hints with an unsaved one drops nothing from either, and doesn't
   count again what both have. Holding on to the unsaved list is only tested.
@@ -192,7 +205,8 @@ vocabulary has no repeats, and that the house puzzle is unique and made from it.
 
 All 99,999 trolleys have been dealt once, by a native build of the dealer, and none panicked. Mr Grudge
 has solved 606 cards in the built page, in Chromium on a desktop. That took 20,559 presses, and the
-slowest took 40 ms.
+slowest took 40 ms. A swap on each of the first 60 trolleys typically took 75 ms there, and at most
+0.2 seconds.
 
 ### Only tested
 
@@ -210,6 +224,9 @@ slowest took 40 ms.
 - That a digit goes to the letter that was chosen last, and nowhere after a stray letter. That's in
   either case and wherever the focus is, unless a dialog is open. Runs of typing and tapping are
   compared with a plain model.
+- That capitals and spaces don't matter in a swap, and that Dot gives the right reason for a refusal.
+  That the page goes by the swapped trolley, clears the slip in every tab, and saves the swap under
+  that trolley alone. That swapping works by keyboard, and fits a phone.
 - That "Today's" trolley goes by the player's date, however long the page has been open.
 - Which line of the slip a word goes on, the order of the day book, the totals on the plate, and
   which words of a hint are given away.
@@ -229,7 +246,8 @@ The animations have no tests.
 
 - A trolley has one of each word, so TWO + TWO can't be stacked.
 - Changing the slip during an audit withdraws it, and it earns nothing. If you leave for another
-  screen, the audit finishes and pays as usual.
+  screen, the audit finishes and pays as usual, unless one of its words is swapped or put back first.
+- Taking one of Dot's offers fills the field, and Swap or Enter asks her. A blank field gets no offers.
 - The receipt opens two seconds after the top shelf is cleared, unless you've changed the slip or
   left by then. Dot has a button for it either way.
 - A page keeps the trolley of the day that it was opened on, so midnight doesn't end a game. The new
@@ -237,6 +255,10 @@ The animations have no tests.
 - If another tab saves while this one has unsaved work, their day books, hints and card boxes are
   joined. Two sets of digits and strikes on one card can't be, so this tab keeps its own, and saves
   them next. The help that each tab took is added up.
+- Nor can two tabs' different words be joined. If just one has begun play, its words stand, and if
+  neither has, this tab's change does. If both have, the saved words stand, unless this tab's are the
+  only ones that lose nothing. **If each tab has played a word that the other lacks, the unsaved sums
+  with that word leave the day book.** Their cards stay in the box.
 - A value that's both struck and taken shows as struck, and a taken one can be tapped. A written
   letter keeps its strikes, and its other digits are faded.
 - Choosing a letter doesn't change the card, so it leaves Mr Grudge's hint up. His words aren't
@@ -257,14 +279,14 @@ The animations have no tests.
 
 | In site/src | What it has |
 |-|-|
-| rules/ | The game, with no vars or views. Start with sum.stet, audit.stet and trolley.stet. The hints are in grudge.stet |
+| rules/ | The game, with no vars or views. Start with sum.stet, audit.stet and trolley.stet. The hints are in grudge.stet, and what's saved of a trolley is in progress.stet |
 | office/ | The main screen. Its state is in sitting.stet |
 | cards/ | The puzzle card, its sheet and the card box. A card's state is in solving.stet |
 | keeping.stet | Saving, and what's kept when that fails. Every save goes through it |
 | art/ | The staff and the cakes, in SVG |
 
-The page uses Stet's look, icons, dialog, toasts, shortcuts and data_table. It leaves out three parts
-that might have fitted:
+The page uses Stet's look, icons, dialog, toasts, shortcuts, combobox and data_table. It leaves out
+three parts that might have fitted:
 
 - **extra/sortable** reorders lists, but the slip has three fixed lines where one word replaces
   another, and a tap is quicker than a drag.
