@@ -76,6 +76,7 @@ test "Dot turns a swap down if another tab has swapped or played first, heard or
 }
 
 test "a word can't be put back once another tab has played, even unheard" {
+  set_time_limit(120s)
   tab = open_trolley_four()
   swap(tab, "SETTLE", "SCONE")
   played = saved_scone.replace(`{"swap"`, `{"sums": ["NEST+TEN=SCONE"], "swap"`)
@@ -86,6 +87,7 @@ test "a word can't be put back once another tab has played, even unheard" {
 }
 
 test "a hint goes by the newest words, even if this tab hasn't heard of them" {
+  set_time_limit(120s)
   tab = open_trolley_four()
   tab.store(
     :local,

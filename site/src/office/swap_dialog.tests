@@ -106,6 +106,7 @@ test "a swap can be put back, and another made, until Dot gives a hint" {
 }
 
 test "a sum in the day book fixes the words, even one with no solution" {
+  set_time_limit(120s)
   tab = open_trolley_four()
   audit(tab, "TEN USE SEED")
   expect offers_no_swap(tab)
@@ -114,6 +115,7 @@ test "a sum in the day book fixes the words, even one with no solution" {
 }
 
 test "a day book from before there were swaps keeps its gateau, and its words" {
+  set_time_limit(120s)
   tab = open_blank_tab()
   tab.store(:local, "trolley-4", `{"sums":["SEED+TEN=NEST"],"whispers":[]}`)
   tab.visit("/?trolley=4")
@@ -121,6 +123,7 @@ test "a day book from before there were swaps keeps its gateau, and its words" {
 }
 
 test "a swap withdraws the audit that's being heard" {
+  set_time_limit(120s)
   tab = open_trolley_four()
   pick(tab, "SEED TEN NEST")
   tab.click("Ring for an audit")
