@@ -123,6 +123,9 @@ card or the box saves all of that one's work, and no other's.
 
 ### Proved
 
+"Just if" means "if, and only if". Where a rule speaks of saved work, the proof is of what the game
+makes of that work. That it reaches the browser's storage and comes back is only tested.
+
 The audit:
 
 - **Different letters always take different digits, and no number begins with zero.** That holds for
@@ -151,12 +154,15 @@ The swap:
 
 - **It puts the new word in the old one's place, and leaves the other eight and the number alone.** A
   trolley is dealt with none, and putting it back gives the trolley as dealt.
-- It's made just if play hasn't begun, no swap stands, the old word is on the trolley, the new one is
-  in the vocabulary but not on the trolley, and a unique sum is left. A word can be put back just if
-  play hasn't begun. Neither touches the sums or the hints, and a refusal changes nothing.
+- Once play has begun, Dot won't swap a word or put one back. Until then, she'll always put one back.
+- Before play, on a trolley with no swap, she makes one just if the old word is on the trolley, the new
+  one is in the vocabulary but not on the trolley, and a unique sum is left.
+- Swapping and putting back leave the sums and the hints alone, and a refusal changes nothing.
 - A saved swap reads back, and one that the dealt trolley doesn't allow is ignored.
-- When unsaved work is joined with another tab's, no saved sum or hint loses a word from the trolley.
-  Nor does an unsaved one, unless a saved one would instead.
+- If a tab that couldn't save has different words from one that could, one tab's words are kept, so
+  **the other's can change even after play has begun.** Every word of a saved sum or hint stays on the
+  trolley. So does every word of an unsaved one, unless that would cost a saved one a word. That Dot
+  goes on showing the hint isn't proved, and she may not.
 - Dot offers at most eight words, all from the vocabulary and none on the trolley. Which ones, and
   their order, are only tested.
 
@@ -165,10 +171,10 @@ The cake:
 - A sum's entry has its true number of solutions. It earns the gateau for one, Battenberg for two to
   nine, seed cake for ten or more, and nothing for none.
 - The day book has every saved sum that can be stacked from its trolley, and no other. So a sum that
-  has been saved keeps its cake, whatever other sums are saved with it.
-- It has no sum twice, even with the two upper words swapped.
-- Joining a saved list of sums or hints with an unsaved one drops nothing from either, and doesn't
-  count again what both have. Holding on to the unsaved list is only tested.
+  has been saved keeps its cake for as long as its three words are on the trolley.
+- It has no sum twice, even with the two upper words the other way round.
+- When unsaved sums and hints are joined with saved ones, all stay on record, and what both have counts
+  once. **A sum still leaves the day book, with its cake, if one of its words leaves the trolley.**
 
 The cards:
 
@@ -194,7 +200,8 @@ The sheet and Mr Grudge:
 - Recording a change adds its help to the counts, and takes none away. Joining unsaved work with
   another tab's counts the help of both, and what they share once. That the page records every hint
   and reveal is only tested.
-- The cake is the gateau just if both counts are 0, and seed cake just if there has been a reveal.
+- A card's cake is the gateau just if it has counted no hint and no reveal, and seed cake just if it
+  has counted a reveal.
 
 ### Where the proofs stop
 
