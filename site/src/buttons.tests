@@ -1,5 +1,5 @@
 // Every button answers over its whole face.
-import test_tabs { css, wait }
+import test_tabs { BrowserTab, css, wait }
 import ./finger { middle_of, press_at }
 import ./office/helpers { audit, open_trolley_four, pick, swap, written }
 
@@ -30,4 +30,44 @@ test "with the top shelf cleared, Clear and Receipt still answer" {
   tab.resize(768, 800)
   press_at(tab, middle_of(tab, "Receipt"))
   expect tab.is_visible("Top shelf cleared")
+}
+
+// This is tall enough that nothing has to be scrolled to.
+const whole_page = 2400
+
+// How far from a corner the pointer goes, which is just inside the roundest button.
+const inset = 3.0
+
+// The browser's own :hover says what a press would land on, once anything that moves has settled.
+fn expect_every_button_to_answer(tab: BrowserTab) {
+  tab.point_at(css("html"), 0.0, 0.0)
+  wait(2s)
+  buttons = "button, .to-card, nav a"
+  for box in tab.bounding_boxes(css(buttons)) {
+    (left, right) = (box.x + inset, box.x + box.width - inset)
+    (top, bottom) = (box.y + inset, box.y + box.height - inset)
+    middle = ((left + right) / 2.0, (top + bottom) / 2.0)
+    for (x, y) in [middle, (left, top), (right, top), (left, bottom), (right, bottom)] {
+      tab.point_at(css("html"), x, y)
+      expect tab.count(css(":is({buttons}):hover")) == 1
+    }
+  }
+}
+
+test "every button in the office answers all over, however many gateaux are won" {
+  set_time_limit(240s)
+  tab = open_trolley_four()
+  tab.resize(each(320, 360, 390, 768, 1280), whole_page)
+  for words in ["SEED TEN NEST", "NEST USE LATER", "NEST LEND LATER"] {
+    audit(tab, words)
+    wait(2s)
+    if tab.is_visible("Stay here") { tab.click("Stay here") }
+    expect_every_button_to_answer(tab)
+  }
+
+  // This sum brings out all else that lies on the slip.
+  tab.reload()
+  audit(tab, "LEND SEED LATER")
+  expect tab.is_visible(css(".near-miss")) and tab.is_visible("Next solution")
+  expect_every_button_to_answer(tab)
 }
