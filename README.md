@@ -25,6 +25,11 @@ It's written in Stet, whose pages are experimental. It has only been tried in Ch
 "Solution" is defined once, by `solves` in [sum.stet](site/src/rules/sum.stet), as ordinary addition
 of the numbers that the words spell.
 
+### Presses
+
+**A press or a key does what it was aimed at, and never costs other digits.** Every button answers over
+its whole face, at any width from 320 pixels, however many gateaux are won.
+
 ### Swapping a word
 
 **Swap a word** takes one of the trolley's nine words off, and puts another from the vocabulary in its
@@ -245,6 +250,7 @@ slowest took 40 ms. A swap on each of the first 60 trolleys typically took 75 ms
 - That a printed card shows no written digit, tick, cross or hint, and that the largest fits one page.
   That's tried with Chromium's print styles, and not on paper. That its sheet looks blank has no
   test, and was checked by hand, by comparing pictures.
+- That every button in the office answers at its middle and its corners, at five widths.
 - All else that the page draws and says.
 
 The animations have no tests.

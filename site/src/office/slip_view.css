@@ -162,6 +162,7 @@ footer {
   color: #841430;
   line-height: 1.2;
   rotate: -3deg;
+  pointer-events: none;
   animation: stamp 0.22s 0.25s backwards;
 }
 

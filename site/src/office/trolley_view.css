@@ -6,7 +6,8 @@
   animation: roll-in 0.9s cubic-bezier(0.2, 0.8, 0.3, 1) backwards;
 }
 
-.top-shelf { display: flex; justify-content: space-evenly; }
+/* A lifted cover ends up unseen over whatever is above the trolley, so presses go through it. */
+.top-shelf { display: flex; justify-content: space-evenly; pointer-events: none; }
 .stand { display: grid; width: 30%; }
 .stand > :global(svg) { grid-area: 1 / 1; width: 100%; }
 
@@ -80,6 +81,9 @@ h2 {
 
 @media (hover: hover) {
   .word:hover { translate: 0 -4px; rotate: -1.5deg; }
+
+  /* A word that's lifted still answers where it stood. */
+  .word:hover::after { content: ""; position: absolute; inset: -2px -3px -8px; }
 }
 
 .word[aria-pressed="true"] {
