@@ -1,7 +1,8 @@
 // A card's buttons stay where they are, so that a finger can go on pressing one spot.
-import test_tabs { css, open_tab }
+import random
+import test_tabs { BoundingBox, BrowserTab, css, open_tab }
 import ../finger { middle_of, press_at }
-import ./card_helpers { boxes, counts, progress_line }
+import ./card_helpers { ask, boxes, counts, progress_line }
 
 with test_tabs
 
@@ -18,4 +19,55 @@ test "presses on one spot reveal letters until the card is solved, and then do n
 
   press_at(tab, middle_of(tab, "Start again"))
   expect boxes(tab) == code.replace("-", "") and counts(tab) == "0 hints · {letters} reveals"
+}
+
+const codes: List<Text> = [
+  "NET-TEN-TONE", "SEND-MORE-MONEY", "LEDGER-MINCE-INCOME", "MEND-STATE-DOLLAR",
+]
+
+type Step = letter | stray_letter | digit | rub_out | reveal_a_letter | ask_mr_grudge | start_again
+
+// Where everything on the card that takes a press is, but for the keypad, which goes when it's
+// solved.
+fn places(tab: BrowserTab) -> List<BoundingBox> {
+  tab.bounding_boxes(css(".puzzle-card button:not(.digit)"))
+}
+
+test "no play moves a card's buttons, puts another in their place, or shortens the page" {
+  set_time_limit(120s)
+  width = each(320, 344, 360, 375, 390, 412, 480, 560, 561, 768, 980, 1280)
+  var rng = random.new(u64(width))
+  code = codes[rng.below(codes.size)]
+  tab = open_tab("/?card={code}")
+
+  // Nothing scrolls in a window this tall.
+  tab.resize(width, 2400)
+  (at_first, keypad) = (places(tab), tab.bounding_boxes(css(".digit")))
+  var foot = tab.bounding_box(css(".sharing")).y
+  var steps = Step.all[..] + Step.all + List.filled(6, Step.ask_mr_grudge)
+  rng.shuffle(edit steps)
+  finishers = [Step.reveal_a_letter, :ask_mr_grudge]
+  while not tab.is_visible(css(".reward")) {
+    match steps.pop() else finishers[rng.below(2)] {
+      :letter =>
+        tab.press(code.replace("-", "").lower_ascii().chars.map(it => "{it}")[rng.below(9)])
+      :stray_letter => tab.press("w")
+      :digit => tab.press("{rng.below(10)}")
+      :rub_out => tab.click("Rub out")
+      :reveal_a_letter => tab.click("Reveal a letter")
+      :ask_mr_grudge => ask(tab)
+      :start_again => tab.click("Start again")
+    }
+
+    expect places(tab) == at_first
+    expect not tab.is_visible(css(".digit")) or tab.bounding_boxes(css(".digit")) == keypad
+
+    // A page that's scrolled to its foot would slide down if it got shorter.
+    new_foot = tab.bounding_box(css(".sharing")).y
+    expect new_foot >= foot
+    foot = new_foot
+  }
+
+  link = tab.bounding_box("Now find a sum to send back")
+  expect not (at_first + keypad).any(place => place.overlaps(link))
 }
