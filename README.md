@@ -30,6 +30,10 @@ of the numbers that the words spell.
 **A press or a key does what it was aimed at, and never costs other digits.** Every button answers over
 its whole face, at any width from 320 pixels, however many gateaux are won.
 
+A card's buttons stay where they are, whatever is played. So presses on one spot go on revealing letters
+until the card is solved, and then do nothing, since Rub out and Reveal a letter are greyed out. Start
+again takes one press. Room is kept for Mr Grudge's longest hint so far, so the page never gets shorter.
+
 ### Swapping a word
 
 **Swap a word** takes one of the trolley's nine words off, and puts another from the vocabulary in its
@@ -250,7 +254,8 @@ slowest took 40 ms. A swap on each of the first 60 trolleys typically took 75 ms
 - That a printed card shows no written digit, tick, cross or hint, and that the largest fits one page.
   That's tried with Chromium's print styles, and not on paper. That its sheet looks blank has no
   test, and was checked by hand, by comparing pictures.
-- That every button in the office answers at its middle and its corners, at five widths.
+- That every button in the office answers at its middle and its corners, at five widths. That a card's
+  buttons stay put through runs of play, at twelve.
 - All else that the page draws and says.
 
 The animations have no tests.

@@ -12,9 +12,11 @@
 .asking { display: flex; flex-wrap: wrap; align-items: center; gap: 4px 14px; }
 button { border: 1px solid #d4869b; background: #f8d3dc; }
 .counts { color: #5e5345; font-size: 0.95rem; }
-.speech { grid-column: 1 / -1; }
+.speech, .room { grid-area: 2 / 1 / auto / -1; align-self: start; }
+.room { visibility: hidden; }
+.room::before { content: attr(data-text); }
 
-.reason {
+.reason, .room {
   margin: 0;
   padding: 9px 12px 11px;
   border: 2px solid #d4869b;
@@ -23,5 +25,8 @@ button { border: 1px solid #d4869b; background: #f8d3dc; }
   font-size: 0.95rem;
   line-height: 1.3;
 }
+
+/* Here the counts might wrap as they grew, and move the button. */
+@media (max-width: 560px) { .counts { flex-basis: 100%; } }
 
 @media print { .advice { display: none; } }

@@ -31,7 +31,13 @@ header { display: flex; flex-wrap: wrap; justify-content: center; align-items: c
 h2 { margin: 0; color: var(--red-ink); font-size: 1.5rem; font-style: italic; }
 p { margin: 0; line-height: 1.3; }
 .terms { color: #5e5345; font-size: 0.95rem; }
-.progress { font-weight: 700; }
+.progress { margin-block: auto; font-weight: 700; }
+
+/* These keep one height whatever is in them, so that no button moves from under a finger. */
+.pad { display: flex; flex-direction: column; gap: 10px; height: calc(2.6em + 62px); }
+.onward { height: 1.3em; }
+.pad .reward { flex: 1; flex-wrap: nowrap; min-height: 0; pointer-events: none; }
+.pad .reward > :global(svg) { width: auto; height: 100%; }
 
 .tools, .sharing, .reward { display: flex; flex-wrap: wrap; justify-content: center; }
 .sharing { gap: 10px; margin-top: 18px; }
@@ -41,10 +47,11 @@ p { margin: 0; line-height: 1.3; }
 @keyframes arrive { from { opacity: 0; scale: 0.4; } }
 
 @media (max-width: 560px) {
+  .pad { height: calc(2.6em + 107px); }
   .tools button { padding-inline: 6px; font-size: 0.85rem; }
 }
 
 @media print {
-  .progress, .reward, .tools, .sharing, a { display: none; }
+  .pad, .reward, .tools, .onward, .sharing, a { display: none; }
   .puzzle-card { padding-bottom: 40px; box-shadow: none; }
 }

@@ -56,6 +56,7 @@ fn command(id: Press, keys: Str) -> Command<Press> {
 view Card(puzzle: Puzzle, children: view()) {
   live work = solving(puzzle)
   live cake = @work.help_taken.cake()
+  live is_solved = @work.attempt.is_solved()
   var listener = shortcuts.Listener()
 
   fn run(press: Press) {
@@ -82,21 +83,24 @@ view Card(puzzle: Puzzle, children: view()) {
         </p>
         <div class="entries">
           <StackedSum work={@work}/>
-          <p class="progress" role="status">{progress(@work.attempt, @work.named, @cake)}</p>
-          if @work.attempt.is_solved() { <Reward cake={@cake}/> } else { <Keypad work={@work}/> }
+          <div class="pad">
+            <p class="progress" role="status">{progress(@work.attempt, @work.named, @cake)}</p>
+            if @is_solved { <Reward cake={@cake}/> } else { <Keypad work={@work}/> }
+          </div>
           <div class="tools">
-            if not @work.attempt.is_solved() {
-              <button class="ghost" on.click={@work.erase()}>
-                <Icon name={icons.eraser}/>"Rub out"
-              </button>
-              <button class="ghost" on.click={@work.reveal_one()}>
-                <Icon name={icons.lightbulb}/>"Reveal a letter"
-              </button>
-            }
+            <button class="ghost" disabled={@is_solved} on.click={@work.erase()}>
+              <Icon name={icons.eraser}/>"Rub out"
+            </button>
+            <button class="ghost" disabled={@is_solved} on.click={@work.reveal_one()}>
+              <Icon name={icons.lightbulb}/>"Reveal a letter"
+            </button>
             <button class="ghost" on.click={@work.start_again()}>
               <Icon name={icons.rotate_ccw}/>"Start again"
             </button>
           </div>
+          <p class="onward">
+            if @is_solved { <a href="?">"Now find a sum to send back"</a> }
+          </p>
         </div>
         <SheetView work={@work} class="working"/>
         <Advice work={@work}/>
@@ -130,7 +134,6 @@ view Reward(cake: Cake) {
     <Portrait person={:tally} mood={:delighted} width="80"/>
     <Slice cake={cake} class={cake.name} width="120"/>
   </div>
-  <p><a href="?">"Now find a sum to send back"</a></p>
 }
 
 view Sharing(code: Str) {
