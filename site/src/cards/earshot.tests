@@ -1,5 +1,5 @@
 // A card hears typing wherever the focus is, unless a dialog is open.
-import test_tabs { css }
+import test_tabs { BrowserTab, css, role }
 import ./card_helpers { boxes, cell, open_money, type_keys }
 
 with test_tabs
@@ -42,4 +42,71 @@ test "typing goes on after the storage warning is dismissed" {
   tab.click("Dismiss")
   type_keys(tab, "e5")
   expect boxes(tab) == "SE5ND7MORE5MONE5Y" and not tab.is_visible(warning)
+}
+
+// Only Chromium moves the focus as a real browser does, and measuring something takes a test there.
+fn open_with_both_notices() -> BrowserTab {
+  tab = open_money()
+  _ = tab.bounding_box(css(".keypad"))
+  tab.set_storage_full(true)
+  type_keys(tab, "d1e2")
+  tab.click("Copy a link for a friend")
+  expect tab.count(role(:button, "Dismiss")) == 2
+  tab
+}
+
+// Each round writes digits that the round before didn't, so any key that's lost shows.
+fn expect_to_be_heard(tab: BrowserTab, round: Int) {
+  (d, e) = if round % 2 == 0 { (3, 4) } else { (1, 2) }
+  type_keys(tab, "d{d}e{e}")
+  expect boxes(tab) == "SE{e}ND{d}MORE{e}MONE{e}Y"
+}
+
+test "a card hears typing at every stop that Tab makes, all the way round the page" {
+  set_time_limit(180s)
+  tab = open_with_both_notices()
+  var stops_on_notices = 0
+  for round in 0..tab.count(css("a, button:enabled")) + 2 {
+    tab.press("tab")
+    if tab.is_visible(css("button:focus:not(main *, nav *)")) { stops_on_notices += 1 }
+    expect_to_be_heard(tab, round)
+  }
+
+  expect stops_on_notices >= 2
+}
+
+test "a card hears typing after any press on a notice, and with nothing focused" {
+  set_time_limit(120s)
+  tab = open_with_both_notices()
+  key = each("enter", "space", "")
+  for round, text in [thanks, warning] {
+    tab.click(css("*", text: text))
+    expect_to_be_heard(tab, round)
+  }
+
+  for round, label in ["×", "Dismiss"] {
+    button = css("button", text: label)
+    if key.is_empty() { tab.click(button) } else { tab.press_in(button, key) }
+    expect_to_be_heard(tab, round)
+  }
+
+  expect not tab.is_visible(thanks) and not tab.is_visible(warning)
+}
+
+test "a card hears nothing under a dialog, even from a notice, or once it has been left" {
+  set_time_limit(120s)
+  tab = open_with_both_notices()
+  tab.click(each("Rules", "Trolleys"))
+  for target in [css("dialog h2"), css("*", text: thanks), css("button", text: "×")] {
+    tab.click(target)
+    type_keys(tab, "d7")
+    tab.press("backspace")
+  }
+
+  tab.press("escape")
+  tab.click("Card box (0)")
+  type_keys(tab, "d7")
+  tab.back()
+  expect boxes(tab) == "SE2ND1MORE2MONE2Y"
+  expect_to_be_heard(tab, 0)
 }
