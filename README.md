@@ -71,6 +71,9 @@ a cross as the columns to its right are filled in.
 
 ### Typing on a card
 
+**A card hears typing wherever the focus is, even on a notice, unless a dialog is open.** Enter and Space
+still press the button that has the focus, so a notice can be dismissed by keyboard.
+
 A letter from A to Z that isn't on the card leaves no letter chosen, and the card says so. **No digit
 is then written or rubbed out** until a letter of the card is typed, tapped or revealed. Start again
 always chooses the letter that the card opens with. A solved card ignores a stray letter.

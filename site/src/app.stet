@@ -40,11 +40,10 @@ task remember_trolley {
 
 view Page() {
   <div class="page light">
-    // A card draws the masthead itself, so that typing still works while the focus is up there.
-    if @screen is not :card(_) { <Masthead/> }
+    <Masthead/>
     match @screen {
       :office(number) => <Office key={number} number={number}/>
-      :card(code) => <CardScreen key={code} code={code}><Masthead/></CardScreen>
+      :card(code) => <CardScreen key={code} code={code}/>
       :card_box => <CardBox/>
     }
     <toasts.ToastList/>

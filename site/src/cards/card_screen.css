@@ -1,5 +1,3 @@
-.within-earshot { display: flex; flex: 1; flex-direction: column; outline: none; }
-
 /* A card takes the focus as it opens, which mustn't scroll the masthead away. */
 main { scroll-margin-top: 10rem; }
 

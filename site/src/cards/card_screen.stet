@@ -1,4 +1,5 @@
 // The screen that a card's link opens.
+import browser
 import icons { Icon }
 import widgets/shortcuts { Command }
 import ../art/cakes { Slice }
@@ -23,16 +24,12 @@ fn reading_of(code: Str) -> Reading {
   :accepted(card.read(code) catch why { return :refused(why) })
 }
 
-// The children are drawn above the card, which still hears the keys while they have the focus.
-pub view CardScreen(code: Str, children: view()) {
+pub view CardScreen(code: Str) {
   live reading = reading_of(code)
 
   match @reading {
-    :accepted(puzzle) => <Card puzzle={puzzle}>children()</Card>
-    :refused(why) => {
-      children()
-      <Forgery why={why}/>
-    }
+    :accepted(puzzle) => <Card puzzle={puzzle}/>
+    :refused(why) => <Forgery why={why}/>
   }
 }
 
@@ -53,13 +50,31 @@ fn command(id: Press, keys: Str) -> Command<Press> {
   Command { id, label: keys, keys: shortcuts.Keys(keys) }
 }
 
-view Card(puzzle: Puzzle, children: view()) {
+fn key_of(event: KeyboardEvent) -> KeyEvent {
+  KeyEvent {
+    key: event.key,
+    code: event.code,
+    shift: event.shift_key,
+    ctrl: event.ctrl_key,
+    alt: event.alt_key,
+    meta: event.meta_key,
+    repeat: event.repeat,
+  }
+}
+
+view Card(puzzle: Puzzle) {
   live work = solving(puzzle)
   live cake = @work.help_taken.cake()
   live is_solved = @work.attempt.is_solved()
   var listener = shortcuts.Listener()
 
-  fn run(press: Press) {
+  // No element of ours is round all that can have the focus, so it's the document that listens.
+  task listen_for_keys { document.on_keydown(event => hear(event), capture: true) }
+
+  fn hear(event: KeyboardEvent) {
+    if document.query_selector("dialog[open]") is not none { return }
+    press = @listener.press(key_of(event), commands) else return
+    event.prevent_default()
     match press {
       :letter(letter) => @work.choose(letter)
       :digit(digit) => @work.write(digit)
@@ -67,47 +82,39 @@ view Card(puzzle: Puzzle, children: view()) {
     }
   }
 
-  // The tabindex keeps the focus in here after a click on something that can't take it.
-  <div
-    class="within-earshot"
-    tabindex="-1"
-    on.keydown={if @listener.press(event, commands) is some(press) { run(press) }}
-  >
-    children()
-    <main class="tablecloth" tabindex="-1" autofocus>
-      <article class="puzzle-card with-sheet">
-        <header><h2>"A sum for a friend"</h2><GradeBadge puzzle={puzzle}/></header>
-        <p class="terms">
-          "Each letter stands for a different digit, and no number begins with zero. "
-          "The office certifies that there is exactly one solution."
-        </p>
-        <div class="entries">
-          <StackedSum work={@work}/>
-          <div class="pad">
-            <p class="progress" role="status">{progress(@work.attempt, @work.named, @cake)}</p>
-            if @is_solved { <Reward cake={@cake}/> } else { <Keypad work={@work}/> }
-          </div>
-          <div class="tools">
-            <button class="ghost" disabled={@is_solved} on.click={@work.erase()}>
-              <Icon name={icons.eraser}/>"Rub out"
-            </button>
-            <button class="ghost" disabled={@is_solved} on.click={@work.reveal_one()}>
-              <Icon name={icons.lightbulb}/>"Reveal a letter"
-            </button>
-            <button class="ghost" on.click={@work.start_again()}>
-              <Icon name={icons.rotate_ccw}/>"Start again"
-            </button>
-          </div>
-          <p class="onward">
-            if @is_solved { <a href="?">"Now find a sum to send back"</a> }
-          </p>
+  <main class="tablecloth" tabindex="-1" autofocus>
+    <article class="puzzle-card with-sheet">
+      <header><h2>"A sum for a friend"</h2><GradeBadge puzzle={puzzle}/></header>
+      <p class="terms">
+        "Each letter stands for a different digit, and no number begins with zero. "
+        "The office certifies that there is exactly one solution."
+      </p>
+      <div class="entries">
+        <StackedSum work={@work}/>
+        <div class="pad">
+          <p class="progress" role="status">{progress(@work.attempt, @work.named, @cake)}</p>
+          if @is_solved { <Reward cake={@cake}/> } else { <Keypad work={@work}/> }
         </div>
-        <SheetView work={@work} class="working"/>
-        <Advice work={@work}/>
-      </article>
-      <Sharing code={card.code_for(puzzle.sum)}/>
-    </main>
-  </div>
+        <div class="tools">
+          <button class="ghost" disabled={@is_solved} on.click={@work.erase()}>
+            <Icon name={icons.eraser}/>"Rub out"
+          </button>
+          <button class="ghost" disabled={@is_solved} on.click={@work.reveal_one()}>
+            <Icon name={icons.lightbulb}/>"Reveal a letter"
+          </button>
+          <button class="ghost" on.click={@work.start_again()}>
+            <Icon name={icons.rotate_ccw}/>"Start again"
+          </button>
+        </div>
+        <p class="onward">
+          if @is_solved { <a href="?">"Now find a sum to send back"</a> }
+        </p>
+      </div>
+      <SheetView work={@work} class="working"/>
+      <Advice work={@work}/>
+    </article>
+    <Sharing code={card.code_for(puzzle.sum)}/>
+  </main>
 }
 
 table cake_name(cake: Cake) -> Str {
