@@ -135,7 +135,7 @@ data Book { sums: List<Text> = [], hints: Int = 0 }
 // The model has one of these for what the page shows, and one for what the browser has saved.
 data Work {
   books: List<Book> = [Book {}, Book {}],
-  first_digits: List<Text> = ["", ""],
+  first_digits: List<Text?> = [none, none],
   filed: List<Text> = cards_to_solve,
 }
 
@@ -176,6 +176,17 @@ fn Work.enter(edit self, round: Round, sum: Str) -> Bool {
   true
 }
 
+// A day book is saved with its gateaux's cards, and with no others.
+fn Work.save_book(edit self, round: Round, book: Book) {
+  @books[Int(round)] = book
+  for sum in book.sums { _ = @enter(round, sum) }
+}
+
+fn Work.sorted(self) -> Work {
+  books = @books.map(book => Book { ..book, sums: book.sums.sorted() })
+  Work { ..self, books, filed: @filed.sorted() }
+}
+
 // Goes round every screen by the page's own links.
 fn expect_to_find(tab: BrowserTab, work: Work) {
   for round in Round.all {
@@ -189,7 +200,7 @@ fn expect_to_find(tab: BrowserTab, work: Work) {
 
   for which, digit in work.first_digits {
     open_card(tab, which)
-    expect tab.texts(css(".box[aria-pressed=true] i"))[0] == digit
+    expect tab.texts(css(".box[aria-pressed=true] i"))[0] == (digit else "")
   }
 
   open_box(tab)
@@ -219,14 +230,14 @@ test "over a run of play, only a reload loses work, and only what no later chang
         if step == :ring_and_leave { open_box(tab) }
         wait(3s)
         is_new = shown.enter(round, sum)
-        if not is_full and is_new { saved.books[which] = shown.books[which] }
+        if not is_full and is_new { saved.save_book(round, shown.books[which]) }
         if not is_full and round.gateaux.has(sum) { saved.filed = shown.filed }
       }
       :ask_dot => {
         wheel_in(tab, round.number)
         tab.click(css(".hatch button:first-of-type"))
         shown.books[which].hints += 1
-        if not is_full { saved.books[which] = shown.books[which] }
+        if not is_full { saved.save_book(round, shown.books[which]) }
       }
       :write_a_digit | :start_again => {
         open_card(tab, which)
@@ -253,5 +264,6 @@ test "over a run of play, only a reload loses work, and only what no later chang
     }
 
     expect_to_find(tab, shown)
+    expect tab.is_visible(warning) == (shown.sorted() != saved.sorted())
   }
 }

@@ -1,6 +1,6 @@
 // Every saved gateau has its card in the box.
-import test_tabs { css, open_blank_tab }
-import ../office/helpers { audit, open_trolley_four }
+import test_tabs { BrowserTab, css, open_blank_tab, open_tab, wait }
+import ../office/helpers { audit, open_trolley_four, pick, swap, wheel_in }
 
 with test_tabs
 
@@ -30,4 +30,71 @@ test "a box that lacks a saved gateau's card gets it back when its trolley is op
   expect tab.is_visible("Card box (1)")
   tab.visit("/?box")
   expect tab.texts(css(".filed span")) == ["SEED", "TEN", "NEST"]
+}
+
+// Another tab sees just what has been saved. The box comes first, before a trolley can mend it.
+fn saved_cards() -> List<Text> {
+  other = open_tab("/?box")
+  cards = other.texts(css(".filed span")).chunks(3).map(words => words.join(" "))
+  other.close()
+  cards.sorted()
+}
+
+type Change = audit_a_sum | ring_and_leave | ask_dot
+
+fn make(tab: BrowserTab, change: Change) {
+  match change {
+    :audit_a_sum => audit(tab, "TEN USE LEND")
+    :ring_and_leave => {
+      pick(tab, "TEN USE LEND")
+      tab.click("Ring for an audit")
+      tab.click(css("a[href='?box']"))
+      wait(3s)
+    }
+    :ask_dot => tab.click("Ask Dot for a hint")
+  }
+}
+
+test "whatever saves a day book saves all its cards, and another trolley's work waits" {
+  set_time_limit(120s)
+  tab = open_trolley_four()
+  tab.set_storage_full(true)
+  swap(tab, "SETTLE", "SCONE")
+  for words in ["NEST TEN SCONE", "TEN SEED NEST"] { audit(tab, words) }
+  wheel_in(tab, 5)
+  audit(tab, "LACE ART BREAD")
+  tab.set_storage_full(false)
+  wheel_in(tab, 4)
+  expect saved_cards() == []
+
+  make(tab, each(Change.all))
+  expect saved_cards() == ["NEST TEN SCONE", "TEN SEED NEST"]
+  expect tab.is_visible("Card box (3)") and tab.is_visible(warning)
+  expect tab.stored(:local, "trolley-5") is none
+
+  wheel_in(tab, 5)
+  make(tab, :ask_dot)
+  expect saved_cards() == ["LACE ART BREAD", "NEST TEN SCONE", "TEN SEED NEST"]
+  expect not tab.is_visible(warning)
+}
+
+test "opening a trolley files just the cards that are missing, and warns only if it can't" {
+  set_time_limit(120s)
+  tab = open_blank_tab()
+
+  // The last is unique, but SCONE isn't on the trolley, so it's no gateau here.
+  sums = `["SEED+TEN=NEST", "TEN+SEED=NEST", "TEN+USE=LEND", "NEST+USE=LATER", "NEST+TEN=SCONE"]`
+  tab.store(:local, "trolley-4", "\{\"sums\": {sums}}")
+  is_missing = each(true, false)
+  other_card = if is_missing { "" } else { `, "NEST-USE-LATER"` }
+  tab.store(:local, "cards", "\{\"codes\": [\"TEN-SEED-NEST\"{other_card}]}")
+  tab.visit("/?box")
+  tab.set_storage_full(true)
+  wheel_in(tab, 4)
+  expect tab.is_visible("Card box (2)") and tab.is_visible(warning) == is_missing
+
+  tab.set_storage_full(false)
+  tab.click("Card box (2)")
+  tab.click("The office")
+  expect saved_cards() == ["NEST USE LATER", "TEN SEED NEST"] and not tab.is_visible(warning)
 }
