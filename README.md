@@ -131,7 +131,12 @@ and no hint.
 **Moving about the page never loses cake, hints or digits.** If storage is full or blocked, the page
 warns, and keeps each trolley's swap, day book and hints, each card's digits, strikes and counts, and
 the card box until it's closed or reloaded. Once saving works again, the next change to a trolley, a
-card or the box saves all of that one's work, and no other's.
+card or the box saves all of that one's work, and other work waits. The warning goes once nothing is
+unsaved. If it's dismissed, it comes back when another trolley, card or the box can't be saved.
+
+**Every saved gateau has its card in the box.** Saving a day book saves its gateaux's cards first, and
+if there's no room for them the day book waits too. A box that lacks such a card gets it back when that
+trolley is next opened. A card is filed once, whichever way up its sum is.
 
 ### Proved
 
@@ -184,7 +189,9 @@ The cake:
   nine, seed cake for ten or more, and nothing for none.
 - The day book has every saved sum that can be stacked from its trolley, and no other. So a sum that
   has been saved keeps its cake for as long as its three words are on the trolley.
-- It has no sum twice, even with the two upper words the other way round.
+- The sums whose cards are saved with a day book are just its unique ones. That they reach the box is
+  only tested.
+- The day book has no sum twice, even with the two upper words the other way round.
 - When unsaved sums and hints are joined with saved ones, all stay on record, and what both have counts
   once. **A sum still leaves the day book, with its cake, if one of its words leaves the trolley.**
 
@@ -253,6 +260,7 @@ slowest took 40 ms. A swap on each of the first 60 trolleys typically took 75 ms
   once, and still reads what earlier visits saved.
 - That unsaved work lasts from screen to screen, and is saved by the next change that can be. Runs of
   play are compared with a plain model while storage fills and empties, and another tab saves.
+  The model also says when the warning shows, and which cards a day book is saved with.
   Blocked storage has no test, and was tried by hand in Chromium.
 - That a printed card shows no written digit, tick, cross or hint, and that the largest fits one page.
   That's tried with Chromium's print styles, and not on paper. That its sheet looks blank has no
@@ -303,7 +311,7 @@ The animations have no tests.
 | rules/ | The game, with no vars or views. Start with sum.stet, audit.stet and trolley.stet. The hints are in grudge.stet, and what's saved of a trolley is in progress.stet |
 | office/ | The main screen. Its state is in sitting.stet |
 | cards/ | The puzzle card, its sheet and the card box. A card's state is in solving.stet |
-| keeping.stet | Saving, and what's kept when that fails. Every save goes through it |
+| keeping.stet | Saving, and what's kept and said when that fails. Every save goes through it |
 | art/ | The staff and the cakes, in SVG |
 
 The page uses Stet's look, icons, dialog, toasts, shortcuts, combobox and data_table. It leaves out
@@ -315,3 +323,6 @@ three parts that might have fitted:
 - **extra/data_table** draws the day book but not the auditors' working, which is an SVG drawing
   with nothing to sort. Nor does it draw a card's sheet, whose rows are sets of buttons, of two
   lengths and in a fixed order, with no columns to head.
+
+Nor is the warning of unsaved work a toast, or a storage slot's own notice. It has to go by itself when
+the last work is saved, from whichever screen, and has no button but Dismiss.

@@ -71,6 +71,11 @@
 .masthead nav > :is(:hover, [aria-current]) { border-color: var(--icing); background: none; color: #fff; }
 .masthead :focus-visible, .controls :focus-visible { outline-color: #fff; }
 
+/* Where a toast and the warning of unsaved work can't lie side by side, the toast goes above. */
+@media (max-width: 820px) {
+  .page:has(> .unsaved) .toasts { --toasts-inset: auto 1rem 96px auto; }
+}
+
 dialog { background: var(--paper); color: var(--ink); }
 
 .tablecloth {

@@ -7,6 +7,7 @@ import ./cards/card_box { CardBox }
 import ./cards/card_screen { CardScreen }
 import ./cards/collection
 import ./dialogs { Rules, TrolleyChooser }
+import ./keeping
 import ./office/office { Office }
 import ./rules/trolley { TrolleyNumber }
 import ./today
@@ -47,6 +48,7 @@ view Page() {
       :card_box => <CardBox/>
     }
     <toasts.ToastList/>
+    <keeping.Warning/>
   </div>
 }
 

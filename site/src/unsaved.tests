@@ -267,3 +267,38 @@ test "over a run of play, only a reload loses work, and only what no later chang
     expect tab.is_visible(warning) == (shown.sorted() != saved.sorted())
   }
 }
+
+test "a dismissed warning stays away for the same work, and comes back for other work" {
+  tab = open_tab("/?card=SEND-MORE-MONEY")
+  tab.set_storage_full(true)
+  tab.press("7")
+  tab.click("Dismiss")
+  tab.press("3")
+  expect not tab.is_visible(warning)
+  wheel_in(tab, 4)
+  tab.click("Ask Dot for a hint")
+  expect tab.is_visible(warning)
+}
+
+test "the warning goes when another tab has saved all that was waiting" {
+  set_time_limit(120s)
+  (tab, other) = (open_trolley_four(), open_trolley_four())
+  tab.set_storage_full(true)
+  audit(tab, "SEED TEN NEST")
+  tab.set_storage_full(false)
+  expect tab.is_visible(warning)
+  audit(other, "SEED TEN NEST")
+  expect not tab.is_visible(warning)
+}
+
+test "a toast doesn't cover the warning" {
+  set_time_limit(120s)
+  tab = open_tab("/?card=SEND-MORE-MONEY")
+  tab.set_storage_full(true)
+  tab.press("7")
+  tab.click("Copy a link for a friend")
+  for width in [320, 768, 821, 1280] {
+    tab.resize(width, 800)
+    expect not tab.bounding_box(css(".toast")).overlaps(tab.bounding_box(css(".unsaved")))
+  }
+}

@@ -20,6 +20,13 @@ pub live puzzles: List<Puzzle> = @saved.value.codes.reversed().filter_map(code =
 
 pub fn add(sum: Sum) { @saved.change(it => it.file(card.code_for(sum))) }
 
+// Sees that these cards are saved, and returns false if they can't be. The box has them either way.
+pub fn save_cards(sums: [Sum]) -> Bool {
+  @saved.save_alone(it => {
+    for sum in sums { it.file(card.code_for(sum)) }
+  })
+}
+
 // A card is filed once, whichever way up its first two words are.
 fn Saved.file(edit self, code: Text) {
   [upper, lower, total] = code.split('-').list() else return

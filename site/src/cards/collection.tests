@@ -98,3 +98,27 @@ test "opening a trolley files just the cards that are missing, and warns only if
   tab.click("The office")
   expect saved_cards() == ["NEST USE LATER", "TEN SEED NEST"] and not tab.is_visible(warning)
 }
+
+// This is how many characters of keys and values Chromium will store for a site.
+const quota = 5 * 1024 * 1024
+
+test "with room for a gateau but not its card, neither is saved until both can be" {
+  set_time_limit(120s)
+  tab = open_trolley_four()
+
+  // This moves the test to Chromium, whose storage really fills up.
+  _ = tab.bounding_box(css(".slip"))
+  book = `{"sums":["NEST+SEED=LEASE"],"whispers":[]}`
+  tab.store(:local, "trolley-4", book)
+  room = `,"SEED+TEN=NEST"`.size
+  tab.store(:local, "x", "x".repeat(quota - "x".size - "trolley-4".size - book.size - room))
+  audit(tab, "SEED TEN NEST")
+  expect tab.is_visible("Gateau × 1") and tab.is_visible("Card box (1)") and tab.is_visible(warning)
+  expect tab.stored(:local, "trolley-4") == book and saved_cards() == []
+
+  tab.store(:local, "x", none)
+  make(tab, :ask_dot)
+  expect saved_cards() == ["SEED TEN NEST"] and not tab.is_visible(warning)
+  tab.reload()
+  expect tab.is_visible("Gateau × 1")
+}

@@ -57,6 +57,18 @@ pub helper sitting(number: TrolleyNumber) {
     clear()
   }
 
+  // An earlier visit may have saved a gateau without its card.
+  task restore_missing_cards {
+    restart on @trolley.words
+
+    _ = collection.save_cards(@stored.value.gateaux(@trolley))
+  }
+
+  // The cards go first, so that no gateau is saved without its own.
+  fn change<E>(make_change: fn(edit Progress) fails E) fails E {
+    @saved.change_after(next => collection.save_cards(next.gateaux(@trolley)), make_change)
+  }
+
   pub fn pick(picked: Word) {
     ring.stop()
     @desk.pick(picked)
@@ -81,12 +93,12 @@ pub helper sitting(number: TrolleyNumber) {
   }
 
   pub fn make_swap(swap: Swap) {
-    @saved.change(it => it.make_swap(@dealt, swap))
+    change(it => it.make_swap(@dealt, swap))
     clear()
   }
 
   pub fn put_back() {
-    @saved.change(it => it.put_back(@dealt))
+    change(it => it.put_back(@dealt))
     clear()
   }
 
@@ -114,7 +126,7 @@ pub helper sitting(number: TrolleyNumber) {
     @stored.read_again()
     if not is_made_from(sum, @trolley.words) { return }
     @was_in_book = @book.has(sum)
-    if not @was_in_book { @saved.change(it => it.sums.push(sum.text())) }
+    if not @was_in_book { change(it => it.sums.push(sum.text())) }
     if @desk.hearing?.verdict() == :exactly_one { collection.add(sum) }
   }
 
@@ -123,7 +135,7 @@ pub helper sitting(number: TrolleyNumber) {
   pub fn ask_dot() {
     @stored.read_again()
     text = @whisper?.sum.text() else return
-    @saved.change(it => it.whispers.push(copy text))
+    change(it => it.whispers.push(copy text))
   }
 
   pub fn turn_answer(step: Int) { @desk.turn_answer(step) }

@@ -1,7 +1,7 @@
 // What's saved of a trolley.
 import json { Json }
 import ./lists
-import ./sum { Sum }
+import ./sum { Sum, alike_sums_have_the_same_answers, is_unique }
 import ./trolley { Refusal, Swap, Trolley, allows, can_be_stacked, comes_of, is_made_from }
 import ./word { Word }
 
@@ -41,6 +41,25 @@ pub fn Progress.has_begun(self, trolley: Trolley) -> Bool {
 
 fn is_sum_on(text: Str, trolley: Trolley) -> Bool {
   Sum.parse(text) is some(sum) and is_made_from(sum, trolley.words)
+}
+
+// The sums that have earned a gateau on this trolley, each the way up that it was audited.
+pub fn Progress.gateaux(self, trolley: Trolley) -> List<Sum> {
+  claim every sum: Sum {
+    result.has(sum)
+      == (@sums.has(sum.text()) and can_be_stacked(sum, trolley.words) and is_unique(sum))
+  }
+
+  @sums.filter_map(text => Sum.parse(text)).filter(sum => is_gateau(sum, trolley))
+}
+
+// The trolley lists its unique sums, which saves auditing each one again.
+fn is_gateau(sum: Sum, trolley: Trolley) -> Bool {
+  claim result == (can_be_stacked(sum, trolley.words) and is_unique(sum))
+
+  listed = trolley.puzzles.first_where(puzzle => puzzle.sum.is_same_as(sum)) else return false
+  proof alike_sums_have_the_same_answers(listed.sum, sum)
+  true
 }
 
 pub fn Progress.make_swap(edit self, dealt: Trolley, swap: Swap) fails Refusal {
