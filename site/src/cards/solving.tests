@@ -1,4 +1,5 @@
-import test_tabs { css, open_blank_tab, open_tab }
+import random
+import test_tabs { BrowserTab, css, open_blank_tab, open_tab }
 import ../office/helpers { audit, open_trolley_four }
 import ./card_helpers {
   answer, ask, boxes, cell, counts, open_money, progress_line, strikes, type_keys,
@@ -103,4 +104,60 @@ test "a sum that's the same either way up counts its help once" {
 test "each way up has its own grade" {
   (code, grade) = each(("READ-RAISE-ORDER", "Fiendish"), ("RAISE-READ-ORDER", "Tricky"))
   expect open_tab("/?card={code}").texts(css(".grade")) == [grade]
+}
+
+test "the cake goes by help on the other way up that this tab hadn't heard of" {
+  tab = open_tab("/?card=TEN-SEED-NEST")
+  tab.store(:local, "card-SEED-TEN-NEST", `{"help": {"hints": 1}}`, is_heard: false)
+  type_keys(tab, "t9e8n7s6d2")
+  expect progress_line(tab) == "It balances. The Battenberg is yours."
+}
+
+// Each card, with the number of its sum. The last shares its total with the first two.
+const cards: List<(Text, Int)> = [
+  ("NEST-LEND-LATER", 0), ("LEND-NEST-LATER", 0), ("ACE-ACE-EGG", 1), ("NEST-USE-LATER", 2),
+]
+
+type Step = hint | reveal_a_letter | fill_or_free_storage | another_tab_reveals
+
+// This goes by way of the box, since loading the page would lose what's unsaved.
+fn turn_to(tab: BrowserTab, code: Str, is_full: Bool) {
+  tab.set_storage_full(false)
+  tab.store(:local, "cards", "\{\"codes\": [\"{code}\"]}")
+  tab.set_storage_full(is_full)
+  tab.click("Card box (1)")
+  tab.click(css(".filed"))
+}
+
+test "over a run of play, each card counts all the help that was taken on its sum, once" {
+  set_time_limit(180s)
+  var rng = random.new(each(1, 2, 3)), taken = List.filled(3, Help {}), is_full = false
+  var steps = Step.all[..] + Step.all + Step.all
+  rng.shuffle(edit steps)
+  tab = open_tab("/?box")
+  for step in steps {
+    (code, sum) = cards[rng.below(cards.size)]
+    match step {
+      :hint | :reveal_a_letter => {
+        turn_to(tab, code, is_full)
+        tab.click("Start again")
+        if step == :hint { ask(tab) } else { tab.click("Reveal a letter") }
+        if step == :hint { taken[sum].hints += 1 } else { taken[sum].reveals += 1 }
+      }
+      :fill_or_free_storage => is_full = not is_full
+      :another_tab_reveals => {
+        tab.set_storage_full(false)
+        other = open_tab("/?card={code}")
+        for button in ["Start again", "Reveal a letter"] { other.click(button) }
+        other.close()
+        taken[sum].reveals += 1
+      }
+    }
+
+    for (shown, its_sum) in cards {
+      turn_to(tab, shown, is_full)
+      numbers = counts(tab).words().list().filter_map(it => it.to_int())
+      expect numbers == [taken[its_sum].hints, taken[its_sum].reveals]
+    }
+  }
 }
