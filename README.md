@@ -119,8 +119,11 @@ The grade counts the trials and long audits that Mr Grudge needs to solve the bl
 box show it.
 
 A card counts its hints and its reveals. Solving it with neither earns the gateau, with hints alone
-Battenberg, and with any reveal seed cake. **Help once taken always counts,** so Start again clears
-the digits and the strikes but not the counts. This cake doesn't go on the office's plate.
+Battenberg, and with any reveal seed cake. This cake doesn't go on the office's plate.
+
+**Help once taken always counts, whichever way up the sum is.** So Start again clears the digits and the
+strikes but not the counts, and help on SEED + TEN = NEST counts on TEN + SEED = NEST too, once. Each
+way up keeps its own digits, strikes, order of rows and grade.
 
 Strikes and counts are saved with the digits. A card that was saved before it had them keeps its
 digits, and has had no help. A link carries no work. A card prints on one page, with a blank sheet
@@ -218,7 +221,7 @@ The sheet and Mr Grudge:
   of a trial's reason is only tested,** as is the wording of them all.
 - Recording a change adds its help to the counts, and takes none away. Joining unsaved work with
   another tab's counts the help of both, and what they share once. That the page records every hint
-  and reveal is only tested.
+  and reveal, and adds up the two ways up of a sum, is only tested.
 - A card's cake is the gateau just if it has counted no hint and no reveal, and seed cake just if it
   has counted a reveal.
 

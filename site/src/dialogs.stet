@@ -129,7 +129,7 @@ view CardRules() {
     </li>
     <li>
       "Solving a card unaided earns the gateau. Hints alone make it Battenberg, and any reveal makes it seed cake. "
-      "Start again clears your digits and strikes, but help once taken always counts."
+      "Start again clears your digits and strikes, but help once taken always counts, whichever way up the sum is."
     </li>
     <li>"Your work stays in this browser. A card’s link and its printout are blank."</li>
   </ul>

@@ -10,6 +10,7 @@ import ../rules/key { Digit }
 import ../rules/notes { Notes }
 import ../rules/puzzle { Puzzle }
 import ../rules/sheet { Row, Sheet }
+import ../rules/sum { Sum }
 import ../rules/word { Letter }
 
 // Cards were saved as just their digits, before they had sheets.
@@ -27,16 +28,40 @@ fn joined(saved: Saved, unsaved: Saved, shared: Saved) -> Saved {
   :whole(notes.joined(saved.notes(), unsaved.notes(), shared.notes()))
 }
 
+// What's kept of a sum's card, one way up.
+helper notebook(sum: Sum) {
+  live key = "card-{card.code_for(sum)}"
+  live stored = storage.slot(@key, Saved.whole(Notes {}))
+  live saved = keeping.kept(@key, @stored, joined)
+  pub live current = @saved.value.notes()
+
+  pub fn read_again() { @stored.read_again() }
+
+  // The help is added to the newest counts, even if this tab hasn't heard of them.
+  pub fn record(next: Sheet, taken: Help) {
+    @saved.change(it => {
+      var newest = it.notes()
+      newest.record(next, taken)
+      it = :whole(newest)
+    })
+  }
+}
+
 data Said { hint: Hint, leaving: Notes }
 
 pub helper solving(puzzle: Puzzle) {
-  live key = "card-{card.code_for(puzzle.sum)}"
-  live stored = storage.slot(@key, Saved.whole(Notes {}))
-  live saved = keeping.kept(@key, @stored, joined)
-  live current = @saved.value.notes()
+  live this_way = notebook(puzzle.sum)
+  live other_way = notebook(puzzle.sum.turned_over())
+  live current = @this_way.current
   pub live sheet = @current.sheet(puzzle)
-  pub live help_taken = @current.help
   pub live attempt = @sheet.attempt
+
+  // Each way up saves just the help that was taken on it, so adding them counts nothing twice.
+  pub live help_taken = if puzzle.sum.turned_over() == puzzle.sum {
+    @current.help
+  } else {
+    @current.help.plus(@other_way.current.help)
+  }
 
   // The letter that was last typed, tapped or revealed. If it isn't on the card, none is chosen.
   pub var named: Letter = puzzle.sum.letters()[0]
@@ -99,12 +124,8 @@ pub helper solving(puzzle: Puzzle) {
     if not @attempt.is_solved() { record(next, taken) }
   }
 
-  // The help is added to the newest counts, even if this tab hasn't heard of them.
   fn record(next: Sheet, taken: Help) {
-    @saved.change(it => {
-      var newest = it.notes()
-      newest.record(next, taken)
-      it = :whole(newest)
-    })
+    @other_way.read_again()
+    @this_way.record(next, taken)
   }
 }

@@ -131,6 +131,13 @@ pub fn Sum.is_same_as(self, other: Sum) -> Bool {
       or (@upper == other.lower and @lower == other.upper))
 }
 
+// The only other way that there is to write the same sum.
+pub fn Sum.turned_over(self) -> Sum {
+  claim every other: Sum { are_alike(self, other) == (other == self or other == result) }
+
+  Sum { upper: @lower, lower: @upper, total: @total }
+}
+
 pub fn Sum.uses(self, letter: Letter) -> Bool {
   @upper.letters.has(letter) or @lower.letters.has(letter) or @total.letters.has(letter)
 }
