@@ -126,8 +126,8 @@ strikes but not the counts, and help on SEED + TEN = NEST counts on TEN + SEED =
 way up keeps its own digits, strikes, order of rows and grade.
 
 Strikes and counts are saved with the digits. A card that was saved before it had them keeps its
-digits, and has had no help. A link carries no work. A card prints on one page, with a blank sheet
-and no hint.
+digits, and has had no help. A link carries no work. A card prints on one page in portrait, with a
+blank sheet and no hint.
 
 ### When the browser won't save
 
@@ -268,8 +268,9 @@ slowest took 40 ms. A swap on each of the first 60 trolleys typically took 75 ms
 - That a printed card shows no written digit, tick, cross or hint, and that the largest fits one page.
   That's tried with Chromium's print styles, and not on paper. That its sheet looks blank has no
   test, and was checked by hand, by comparing pictures.
-- That every button in the office answers at its middle and its corners, at five widths. That a card's
-  buttons stay put through runs of play, at twelve.
+- That every button answers at its middle and its corners. The office is tried at five widths, and a
+  card and the masthead's and Dot's dialogs at two. That a card's buttons stay put through runs of play
+  is tried at twelve.
 - All else that the page draws and says.
 
 The animations have no tests.
@@ -306,6 +307,13 @@ The animations have no tests.
   That happens to 6 of the first 12,000.
 - The specimen beside the empty slip is SEND + MORE = MONEY. That gives a gateau away on 40 trolleys
   in 99,999, of which 810 is the first, and the owner has decided that it does no harm.
+
+## Known limits
+
+- A tab left open from before swaps existed can drop a saved swap.
+- A damaged save starts afresh without a warning.
+- A card fits one page in portrait, and may take two in landscape.
+- High contrast doesn't show a sheet's strikes.
 
 ## The code
 
