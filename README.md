@@ -192,8 +192,8 @@ The cake:
   nine, seed cake for ten or more, and nothing for none.
 - The day book has every saved sum that can be stacked from its trolley, and no other. So a sum that
   has been saved keeps its cake for as long as its three words are on the trolley.
-- The sums whose cards are saved with a day book are just its unique ones. That they reach the box is
-  only tested.
+- The gateaux that are picked out of a trolley's saved sums are just those that are unique and can be
+  stacked from it. That their cards are then saved in the box is only tested.
 - The day book has no sum twice, even with the two upper words the other way round.
 - When unsaved sums and hints are joined with saved ones, all stay on record, and what both have counts
   once. **A sum still leaves the day book, with its cake, if one of its words leaves the trolley.**
@@ -287,7 +287,8 @@ The animations have no tests.
   day's is under Trolleys, or comes with the next visit.
 - If another tab saves while this one has unsaved work, their day books, hints and card boxes are
   joined. Two sets of digits and strikes on one card can't be, so this tab keeps its own, and saves
-  them next. The help that each tab took is added up.
+  them next. The help that each tab took is added up. If the other tab saves all that this one had
+  waiting on a trolley, this one notices when that trolley is on its screen, and stops warning of it.
 - Nor can two tabs' different words be joined. If just one has begun play, its words stand, and if
   neither has, this tab's change does. If both have, the saved words stand, unless this tab's are the
   only ones that lose nothing. **If each tab has played a word that the other lacks, the unsaved sums

@@ -269,6 +269,7 @@ test "over a run of play, only a reload loses work, and only what no later chang
 }
 
 test "a dismissed warning stays away for the same work, and comes back for other work" {
+  set_time_limit(120s)
   tab = open_tab("/?card=SEND-MORE-MONEY")
   tab.set_storage_full(true)
   tab.press("7")

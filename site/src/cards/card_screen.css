@@ -31,7 +31,8 @@ p { margin: 0; line-height: 1.3; }
 .terms { color: #5e5345; font-size: 0.95rem; }
 .progress { margin-block: auto; font-weight: 700; }
 
-/* These keep one height whatever is in them, so that no button moves from under a finger. */
+/* These keep one height whatever is in them, so that no button moves from under a finger. The
+   pad's is two lines of text, a gap and the keypad. */
 .pad { display: flex; flex-direction: column; gap: 10px; height: calc(2.6em + 62px); }
 .onward { height: 1.3em; }
 .pad .reward { flex: 1; flex-wrap: nowrap; min-height: 0; pointer-events: none; }
