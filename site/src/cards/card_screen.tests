@@ -1,6 +1,8 @@
 import test_tabs { BrowserTab, css, open_blank_tab, open_tab }
 import ../office/helpers { audit, open_trolley_four }
-import ./card_helpers { ask, boxes, highlighted, marks, open_money, progress_line, type_keys }
+import ./card_helpers {
+  ask, boxes, counts, highlighted, marks, open_money, progress_line, type_keys,
+}
 
 with test_tabs
 
@@ -414,4 +416,37 @@ test "a card that's taller than the window opens at the masthead" {
   tab.resize(360, 800)
   tab.visit("/?card=MEND-STATE-DOLLAR")
   expect tab.bounding_box(css(".masthead")).y == 0.0
+}
+
+test "a link that the office didn't issue is refused, with the reason" {
+  (code, reason) = each(
+    ("SEND-MORE", "We can’t make out three words on it. Perhaps the link was cut short."),
+    ("send-more-zebra", "ZEBRA has never been on any trolley of ours."),
+    ("TEN-USE-SEED", "We have audited it, and it has no solution at all."),
+  )
+  tab = open_tab("/?card={code}")
+  expect tab.texts(css("main h2")) == ["This office did not issue that card"]
+  expect tab.texts(css(".terms")) == [reason]
+}
+
+test "a link in any case is the same card, and opening it doesn't file it" {
+  tab = open_tab("/?card=send-More-money")
+  type_keys(tab, "d7")
+  tab.click("Reveal a letter")
+  tab.click("Copy a link for a friend")
+  expect (tab.copied() else "").ends_with("/?card=SEND-MORE-MONEY")
+
+  again = open_money()
+  expect boxes(again) == "SE5ND7MORE5MONE5Y" and counts(again) == "0 hints · 1 reveal"
+  expect again.is_visible("Card box (0)")
+}
+
+test "a letter that begins a word is said not to be zero, unless a column has a cross" {
+  tab = open_money()
+  not_zero = "M begins a word, so it can’t be zero."
+  crossed = "A column with a cross doesn’t add up."
+  for (keys, line) in [("m", not_zero), ("d7e5y3", crossed), ("m", crossed), ("y2m", not_zero)] {
+    type_keys(tab, keys)
+    expect progress_line(tab) == line
+  }
 }

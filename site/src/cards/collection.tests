@@ -1,6 +1,6 @@
 // Every saved gateau has its card in the box.
 import test_tabs { BrowserTab, css, open_blank_tab, open_tab, wait }
-import ../office/helpers { audit, open_trolley_four, pick, swap, wheel_in }
+import ../office/helpers { audit, day_book, open_trolley_four, pick, swap, wheel_in }
 
 with test_tabs
 
@@ -121,4 +121,36 @@ test "with room for a gateau but not its card, neither is saved until both can b
   expect saved_cards() == ["SEED TEN NEST"] and not tab.is_visible(warning)
   tab.reload()
   expect tab.is_visible("Gateau × 1")
+}
+
+test "winning a gateau saves the whole box, with the cards of a day book that's still waiting" {
+  set_time_limit(120s)
+  tab = open_tab("/?trolley=5")
+  tab.set_storage_full(true)
+  audit(tab, "LACE ART BREAD")
+  tab.set_storage_full(false)
+  wheel_in(tab, 4)
+  audit(tab, "SEED TEN NEST")
+  expect tab.is_visible(warning)
+
+  // The card that waited was saved last, so it's the newest.
+  tab.visit("/?box")
+  expect tab.texts(css(".filed span")) == ["LACE", "ART", "BREAD", "SEED", "TEN", "NEST"]
+  wheel_in(tab, 5)
+  expect tab.is_visible("Trolley No. 5") and day_book(tab) == []
+}
+
+test "auditing an unsaved gateau again saves its card, though its day book goes on waiting" {
+  set_time_limit(120s)
+  tab = open_trolley_four()
+  tab.set_storage_full(true)
+  audit(tab, "SEED TEN NEST")
+  tab.set_storage_full(false)
+  audit(tab, "TEN SEED NEST")
+  expect tab.is_visible(warning) and saved_cards() == ["SEED TEN NEST"]
+
+  tab.click("Ask Dot for a hint")
+  expect not tab.is_visible(warning)
+  tab.reload()
+  expect day_book(tab) == ["SEED + TEN = NEST"]
 }

@@ -51,3 +51,21 @@ test "the goal goes by the swapped words, and the receipt names the swap but its
   expect shelves(friend) == "TEN USE LEND NEST SEED LATER LATTE LEASE SETTLE"
   expect dot_says(friend).starts_with("These words make 5 sums")
 }
+
+test "the last trolley's receipt leads back to the first" {
+  set_time_limit(120s)
+  tab = open_tab("/?trolley=99999")
+  for words in ["TEA ACT EASE", "TREAT TEA CHAIR", "TREAT SEA CHAIR"] { audit(tab, words) }
+  wait(2s)
+  expect tab.texts(css("dialog dl > div")) == [
+    "Gateau 3",
+    "Battenberg 0",
+    "Seed cake 0",
+    "Sums audited 3",
+    "Hints from Dot 0",
+    "Gateaux still to find 0",
+  ]
+
+  tab.click("Next trolley")
+  expect tab.is_visible("Trolley No. 1")
+}

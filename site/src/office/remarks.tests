@@ -1,4 +1,4 @@
-import test_tabs { css, wait }
+import test_tabs { css, open_tab, wait }
 import ./helpers { audit, open_trolley_four, pick, remark }
 
 with test_tabs
@@ -39,4 +39,20 @@ test "they don't promise cake for a sum that they've seen" {
   expect remark(tab).starts_with("We have seen this one.")
   audit(tab, "TEN SEED NEST")
   expect remark(tab).ends_with("You have had the cake for it already.")
+}
+
+test "they name the furthest column that a sum can fail in" {
+  set_time_limit(120s)
+  tab = open_tab("/?trolley=6")
+  audit(tab, "CARE CLERK ERASER")
+  expect tab.texts(css(".count")).reversed() == ["72", "9", "44", "81", "5", "0"]
+  expect remark(tab)
+    == "It comes apart in the hundred thousands, whichever digits we try. No solution, and no cake."
+}
+
+test "they object to more letters than there are digits" {
+  set_time_limit(120s)
+  tab = open_tab("/?trolley=36")
+  pick(tab, "INN INCOME SALARY")
+  expect remark(tab) == "That is 11 different letters. There are only ten digits. I have checked."
 }

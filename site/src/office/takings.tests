@@ -62,3 +62,27 @@ test "two tabs that audit at the same time share one day book" {
   wait(5s)
   for tab in tabs { expect plate(tab)[0] == "Gateau × {gateaux}" }
 }
+
+fn column(tab: BrowserTab, place: Int) -> Text {
+  tab.texts(css(".book tbody td:nth-child({place})")).join(" ")
+}
+
+test "a long day book has pages, newest first, and can be sorted by its solutions" {
+  set_time_limit(120s)
+  tab = open_trolley_four()
+  for words in [
+    "TEN USE LEND", "SEED TEN NEST", "TEN USE SEED", "LATTE TEN LEASE", "LEND SEED LATER",
+    "NEST SEED LEASE", "SEED USE NEST", "TEN NEST SEED", "TEN USE NEST", "USE LEND LATER",
+    "TEN LEND LATER",
+  ] {
+    audit(tab, words)
+  }
+
+  expect column(tab, 1) == "11 10 9 8 7 6 5 4 3 2"
+  tab.click("Solutions")
+  expect column(tab, 3) == "0 0 0 0 0 0 0 1 2 10"
+  tab.click("Next page")
+  expect book(tab) == ["1", "TEN + USE = LEND", "26", "Seed cake"]
+  tab.click("TEN + USE = LEND")
+  expect written(tab) == ["TEN", "USE", "LEND"]
+}
