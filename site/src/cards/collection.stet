@@ -1,6 +1,5 @@
 // The cards that the player has earned, from every trolley.
 import json { Json }
-import storage
 import ../keeping
 import ../rules/card
 import ../rules/puzzle { Puzzle }
@@ -9,20 +8,18 @@ import ../rules/sum { Sum }
 data Saved { codes: List<Text> = [] }
 Saved is Json
 
-const key = "cards"
-live stored = storage.slot(key, Saved {})
-live saved = keeping.kept(key, @stored, joined)
+live kept = keeping.kept("cards", Saved {}, joined)
 
 // The newest comes first. A saved code is checked just as a link's is.
-pub live puzzles: List<Puzzle> = @saved.value.codes.reversed().filter_map(code => {
+pub live puzzles: List<Puzzle> = @kept.value.codes.reversed().filter_map(code => {
   some(card.read(code) catch _ { return none })
 })
 
-pub fn add(sum: Sum) { @saved.change(it => it.file(card.code_for(sum))) }
+pub fn add(sum: Sum) { @kept.save_with_backlog(it => it.file(card.code_for(sum))) }
 
 // Sees that these cards are saved, and returns false if they can't be. The box has them either way.
 pub fn save_cards(sums: [Sum]) -> Bool {
-  @saved.save_alone(it => {
+  @kept.save_without_backlog(it => {
     for sum in sums { it.file(card.code_for(sum)) }
   })
 }

@@ -1,6 +1,5 @@
 // The state of someone's work on one puzzle card.
 import json { Json }
-import storage
 import ../keeping
 import ../rules/attempt { Attempt }
 import ../rules/card
@@ -30,16 +29,14 @@ fn joined(saved: Saved, unsaved: Saved, shared: Saved) -> Saved {
 
 // What's kept of a sum's card, one way up.
 helper notebook(sum: Sum) {
-  live key = "card-{card.code_for(sum)}"
-  live stored = storage.slot(@key, Saved.whole(Notes {}))
-  live saved = keeping.kept(@key, @stored, joined)
-  pub live current = @saved.value.notes()
+  live kept = keeping.kept("card-{card.code_for(sum)}", Saved.whole(Notes {}), joined)
+  pub live current = @kept.value.notes()
 
-  pub fn read_again() { @stored.read_again() }
+  pub fn read_again() { @kept.read_again() }
 
   // The help is added to the newest counts, even if this tab hasn't heard of them.
   pub fn record(next: Sheet, taken: Help) {
-    @saved.change(it => {
+    @kept.save_with_backlog(it => {
       var newest = it.notes()
       newest.record(next, taken)
       it = :whole(newest)

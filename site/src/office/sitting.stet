@@ -1,5 +1,4 @@
 // The state of play at one trolley.
-import storage
 import ../cards/collection
 import ../keeping
 import ../rules/daybook { Daybook, goal_for }
@@ -16,21 +15,19 @@ const time_to_admire_the_gateau = 2s
 
 pub helper sitting(number: TrolleyNumber) {
   live dealt = Trolley.deal(number)
-  live key = "trolley-{number}"
-  live stored = storage.slot(@key, Progress {})
 
-  live saved = keeping.kept(@key, @stored, (saved, unsaved, shared) => {
+  live kept = keeping.kept("trolley-{number}", Progress {}, (saved, unsaved, shared) => {
     progress.joined(@dealt, saved, unsaved, shared)
   })
 
   // This stands between them so that a new sum or hint doesn't have the trolley searched again.
-  live swap = @saved.value.swap
+  live swap = @kept.value.swap
   pub live trolley = progress.trolley_after(@dealt, @swap)
-  pub live book = Daybook.read(@trolley, @saved.value.sums)
+  pub live book = Daybook.read(@trolley, @kept.value.sums)
   pub live unfound = hints.unfound(@trolley, @book)
-  pub live whisper = hints.whisper(@unfound, @saved.value.whispers)
-  pub live hints_taken = @saved.value.whispers.size
-  pub live has_begun = @saved.value.has_begun(@trolley)
+  pub live whisper = hints.whisper(@unfound, @kept.value.whispers)
+  pub live hints_taken = @kept.value.whispers.size
+  pub live has_begun = @kept.value.has_begun(@trolley)
   pub live is_cleared = @book.slices_of(:gateau) >= goal_for(@trolley)
   pub var is_receipt_open = false
   pub var desk = Desk(Slip())
@@ -61,12 +58,15 @@ pub helper sitting(number: TrolleyNumber) {
   task restore_missing_cards {
     restart on @trolley.words
 
-    _ = collection.save_cards(@stored.value.gateaux(@trolley))
+    _ = collection.save_cards(@kept.saved.gateaux(@trolley))
   }
 
   // The cards go first, so that no gateau is saved without its own.
   fn change<E>(make_change: fn(edit Progress) fails E) fails E {
-    @saved.change_after(next => collection.save_cards(next.gateaux(@trolley)), make_change)
+    @kept.save_with_backlog_after(
+      next => collection.save_cards(next.gateaux(@trolley)),
+      make_change,
+    )
   }
 
   pub fn pick(picked: Word) {
@@ -123,7 +123,7 @@ pub helper sitting(number: TrolleyNumber) {
     sum = @desk.stamped() else return
 
     // A word may have been swapped during the audit, from another screen or another tab.
-    @stored.read_again()
+    @kept.read_again()
     if not is_made_from(sum, @trolley.words) { return }
     @was_in_book = @book.has(sum)
     if not @was_in_book { change(it => it.sums.push(sum.text())) }
@@ -133,7 +133,7 @@ pub helper sitting(number: TrolleyNumber) {
   pub fn show_receipt(is_open: Bool) { @is_receipt_open = is_open }
 
   pub fn ask_dot() {
-    @stored.read_again()
+    @kept.read_again()
     text = @whisper?.sum.text() else return
     change(it => it.whispers.push(copy text))
   }
