@@ -15,10 +15,12 @@ pub live puzzles: List<Puzzle> = @kept.value.codes.reversed().filter_map(code =>
   some(card.read(code) catch _ { return none })
 })
 
-pub fn add(sum: Sum) { @kept.save_with_backlog(it => it.file(card.code_for(sum))) }
+// Files a card, and saves the whole box, with any other cards that were waiting.
+pub fn add_and_save_all(sum: Sum) { @kept.save_with_backlog(it => it.file(card.code_for(sum))) }
 
-// Sees that these cards are saved, and returns false if they can't be. The box has them either way.
-pub fn save_cards(sums: [Sum]) -> Bool {
+// Files these cards, and saves no others. Returns false if they can't be saved, though the box has
+// them either way.
+pub fn add_and_save_just(sums: [Sum]) -> Bool {
   @kept.save_without_backlog(it => {
     for sum in sums { it.file(card.code_for(sum)) }
   })

@@ -1,33 +1,24 @@
-// The state of play at one trolley.
-import ../cards/collection
-import ../keeping
-import ../rules/daybook { Daybook, goal_for }
+// Play at one trolley: the slip, the bell and the receipt. Its ledger has what's saved.
+import ../rules/daybook { goal_for }
 import ../rules/desk { Desk }
 import ../rules/hints
-import ../rules/progress { Progress }
 import ../rules/slip { Line, Slip }
 import ../rules/sum { Sum }
-import ../rules/trolley { Swap, Trolley, TrolleyNumber, is_made_from }
+import ../rules/trolley { Swap, TrolleyNumber }
 import ../rules/word { Word }
+import ./ledger { ledger }
 
 const time_for_a_column = 380ms
 const time_to_admire_the_gateau = 2s
 
 pub helper sitting(number: TrolleyNumber) {
-  live dealt = Trolley.deal(number)
-
-  live kept = keeping.kept("trolley-{number}", Progress {}, (saved, unsaved, shared) => {
-    progress.joined(@dealt, saved, unsaved, shared)
-  })
-
-  // This stands between them so that a new sum or hint doesn't have the trolley searched again.
-  live swap = @kept.value.swap
-  pub live trolley = progress.trolley_after(@dealt, @swap)
-  pub live book = Daybook.read(@trolley, @kept.value.sums)
-  pub live unfound = hints.unfound(@trolley, @book)
-  pub live whisper = hints.whisper(@unfound, @kept.value.whispers)
-  pub live hints_taken = @kept.value.whispers.size
-  pub live has_begun = @kept.value.has_begun(@trolley)
+  live record = ledger(number)
+  pub live trolley = @record.trolley
+  pub live book = @record.book
+  pub live unfound = @record.unfound
+  pub live whisper = @record.whisper
+  pub live hints_taken = @record.hints_taken
+  pub live has_begun = @record.has_begun
   pub live is_cleared = @book.slices_of(:gateau) >= goal_for(@trolley)
   pub var is_receipt_open = false
   pub var desk = Desk(Slip())
@@ -54,21 +45,6 @@ pub helper sitting(number: TrolleyNumber) {
     clear()
   }
 
-  // An earlier visit may have saved a gateau without its card.
-  task restore_missing_cards {
-    restart on @trolley.words
-
-    _ = collection.save_cards(@kept.saved.gateaux(@trolley))
-  }
-
-  // The cards go first, so that no gateau is saved without its own.
-  fn change<E>(make_change: fn(edit Progress) fails E) fails E {
-    @kept.save_with_backlog_after(
-      next => collection.save_cards(next.gateaux(@trolley)),
-      make_change,
-    )
-  }
-
   pub fn pick(picked: Word) {
     ring.stop()
     @desk.pick(picked)
@@ -93,12 +69,12 @@ pub helper sitting(number: TrolleyNumber) {
   }
 
   pub fn make_swap(swap: Swap) {
-    change(it => it.make_swap(@dealt, swap))
+    @record.make_swap(swap)
     clear()
   }
 
   pub fn put_back() {
-    change(it => it.put_back(@dealt))
+    @record.put_back()
     clear()
   }
 
@@ -121,22 +97,13 @@ pub helper sitting(number: TrolleyNumber) {
 
   fn enter_in_book() {
     sum = @desk.stamped() else return
-
-    // A word may have been swapped during the audit, from another screen or another tab.
-    @kept.read_again()
-    if not is_made_from(sum, @trolley.words) { return }
-    @was_in_book = @book.has(sum)
-    if not @was_in_book { change(it => it.sums.push(sum.text())) }
-    if @desk.hearing?.verdict() == :exactly_one { collection.add(sum) }
+    is_gateau = @desk.hearing?.verdict() == :exactly_one
+    @was_in_book = @record.enter(sum, is_gateau) else return
   }
 
   pub fn show_receipt(is_open: Bool) { @is_receipt_open = is_open }
 
-  pub fn ask_dot() {
-    @kept.read_again()
-    text = @whisper?.sum.text() else return
-    change(it => it.whispers.push(copy text))
-  }
+  pub fn ask_dot() { @record.take_whisper() }
 
   pub fn turn_answer(step: Int) { @desk.turn_answer(step) }
 }
