@@ -3,6 +3,7 @@ import ../office/helpers { audit, open_trolley_four }
 import ./card_helpers {
   ask, boxes, counts, highlighted, marks, open_money, progress_line, type_keys,
 }
+import ../rules/key { Digit }
 
 with test_tabs
 
