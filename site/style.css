@@ -88,8 +88,39 @@ dialog { background: var(--paper); color: var(--ink); }
     #fff6f2;
 }
 
+/* A card and the refusal of a forged one are printed on the same stock. */
+.puzzle-card {
+  display: grid;
+  gap: 10px;
+  width: min(100%, 580px);
+  margin: 0 auto;
+  padding: 24px clamp(16px, 4vw, 32px) 18px;
+  border-radius: 14px;
+  background: var(--paper);
+  box-shadow: 0 6px 20px #5a1d2b55;
+  outline: 3px double var(--brass);
+  outline-offset: -10px;
+  text-align: center;
+}
+
+.puzzle-card h2 { margin: 0; color: var(--red-ink); font-size: 1.5rem; font-style: italic; }
+.puzzle-card > p { margin: 0; line-height: 1.3; }
+.terms { color: #5e5345; font-size: 0.95rem; }
+
+.reward {
+  display: flex;
+  flex-wrap: wrap;
+  justify-content: center;
+  align-items: end;
+  gap: 10px;
+  animation: arrive 0.5s cubic-bezier(0.3, 1.8, 0.6, 1);
+}
+
+@keyframes arrive { from { opacity: 0; scale: 0.4; } }
+
 @media print {
-  .masthead { display: none; }
+  .puzzle-card { padding-bottom: 40px; box-shadow: none; }
+  .masthead, .reward, .puzzle-card a { display: none; }
   .page, .tablecloth { min-height: 0; background: none; }
 }
 

@@ -30,8 +30,7 @@
 }
 
 .box b { font: 700 1.7rem / 1 var(--typewriter); }
-.box i { color: var(--blue-ink); font: italic 700 1.45rem / 1 var(--font-heading); }
-.box i, .digit b { font-variant-numeric: lining-nums; }
+.box i { color: var(--blue-ink); font: italic 700 1.45rem / 1 var(--font-heading); font-variant-numeric: lining-nums; }
 .box[aria-pressed="true"] { border-color: #b98a1c; background: #ffeea8; }
 .box.concerned { border-color: #d4869b; box-shadow: 0 0 0 4px var(--highlighter); }
 .box.concerned:not([aria-pressed="true"]) { background: #fff0f4; }
@@ -42,36 +41,14 @@
 .balances { color: var(--green-ink); }
 .wrong { color: var(--red-ink); }
 
-.keypad { display: grid; grid-template-columns: repeat(10, 1fr); gap: 5px; }
-
-.digit {
-  display: grid;
-  grid-template-rows: 1.5rem 0.9rem;
-  place-content: center;
-  place-items: center;
-  gap: 0;
-  height: 52px;
-  padding: 0;
-  border-radius: 8px;
-  background: var(--blue-ink);
-  color: #fff;
-}
-
-.digit b { font-size: 1.3rem; }
-.digit small { color: inherit; font: 700 0.85rem var(--typewriter); }
-.digit.taken { background: #dbe4f4; color: var(--blue-ink); }
-.digit:disabled { opacity: 0.35; }
-
 @media (max-width: 560px) {
   .stack-of-words { --box: min(56px, 11vw); translate: none; }
-  .keypad { grid-template-columns: repeat(5, 1fr); }
   .box { height: 56px; }
   .box b { font-size: 1.4rem; }
-  .digit { height: 46px; }
 }
 
 /* A printed card is for someone else to fill in, so it's blank whatever has been done here. */
 @media print {
-  .box i, .marks, .keypad { display: none; }
+  .box i, .marks { display: none; }
   .stack-of-words .letters .plain.box { border-color: #bbb; background: none; box-shadow: none; }
 }

@@ -1,6 +1,5 @@
-// The face of a puzzle card: its sum, a mark under each column, and the digits to write with.
+// The face of a puzzle card: its sum, and a mark under each column.
 import icons { Icon }
-import ../rules/key { Digit }
 import ../rules/word { Letter, Word, letter_name }
 import ../rules/wording { column_concerned }
 import ./solving { solving }
@@ -54,27 +53,4 @@ view Box(work: solving, letter: Letter, column: Int) {
       if work.attempt.key.digits[letter] is some(digit) { {digit} }
     </i>
   </button>
-}
-
-pub view Keypad(work: solving) {
-  live label = if work.chosen is some(letter) {
-    "Digit for {letter_name(letter)}"
-  } else {
-    "Digits"
-  }
-
-  <div class="keypad" role="group" aria-label={@label}>
-    for digit in 0..=9 {
-      holder = work.attempt.key.holders[digit].map(letter_name)
-      <button
-        class="plain digit"
-        class.taken={holder is not none}
-        aria-label={if holder is some(name) { "{digit}, taken by {name}" } else { "{digit}" }}
-        disabled={not work.attempt.may_write(work.named, Digit(digit))}
-        on.click={work.write(Digit(digit))}
-      >
-        <b>{digit}</b><small>{holder else ""}</small>
-      </button>
-    }
-  </div>
 }
