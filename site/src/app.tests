@@ -1,4 +1,5 @@
 import test_tabs { BrowserTab, css, open_blank_tab, open_tab, wait }
+import ./cards/card_helpers { boxes }
 import ./office/helpers { audit, open_trolley_four, pick, written }
 
 with test_tabs
@@ -52,7 +53,7 @@ test "what was saved on an earlier visit is still there" {
   expect tab.texts(css(".whisper")) == ["? + ? = LATER"]
   tab.click("Card box (1)")
   tab.click("TEN + SEED = NEST")
-  expect tab.texts(css(".box")).join("").replace(" ", "") == "T9E8N7SE8E8DN7E8ST9"
+  expect boxes(tab) == "T9E8N7SE8E8DN7E8ST9"
 }
 
 test "words go on the slip, lined up on the right, and come off again" {

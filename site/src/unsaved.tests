@@ -2,15 +2,13 @@
 import json
 import random
 import test_tabs { BrowserTab, css, open_blank_tab, open_tab, wait }
+import ./cards/card_helpers { boxes, open_money, type_keys }
 import ./office/helpers { audit, day_book, open_trolley_four, pick, wheel_in }
+import ./page_helpers { warning }
 
 with test_tabs
 
-const warning = "Your changes couldn't be saved on this device."
-
 fn open_box(tab: BrowserTab) { tab.click(css("a[href='?box']")) }
-
-fn boxes(tab: BrowserTab) -> Text { tab.texts(css(".box")).join("").replace(" ", "") }
 
 test "with storage full, cake, hints and digits outlast a tour, and are saved once there's room" {
   set_time_limit(120s)
@@ -21,7 +19,7 @@ test "with storage full, cake, hints and digits outlast a tour, and are saved on
   tab.click("Ask Dot for a hint")
   expect tab.is_visible(warning)
   tab.click("Its puzzle card")
-  for key in ["d", "2"] { tab.press(key) }
+  type_keys(tab, "d2")
   open_box(tab)
   wheel_in(tab, 5)
   expect day_book(tab) == [] and tab.count(css(".whisper")) == 0
@@ -87,13 +85,13 @@ test "unsaved work is joined with another tab's, and nothing that both found cou
 }
 
 test "a card's unsaved digits stand against another tab's, until they've been saved" {
-  (tab, other) = (open_tab("/?card=SEND-MORE-MONEY"), open_tab("/?card=SEND-MORE-MONEY"))
+  (tab, other) = (open_money(), open_money())
   tab.set_storage_full(true)
   tab.press("7")
   tab.set_storage_full(false)
   other.press("3")
   expect boxes(tab) == "SEND7MOREMONEY" and boxes(other) == "SEND3MOREMONEY"
-  for key in ["y", "2"] { tab.press(key) }
+  type_keys(tab, "y2")
   expect boxes(other) == "SEND7MOREMONEY2"
   other.press("4")
   expect boxes(tab) == "SEND4MOREMONEY2"
@@ -270,7 +268,7 @@ test "over a run of play, only a reload loses work, and only what no later chang
 
 test "a dismissed warning stays away for the same work, and comes back for other work" {
   set_time_limit(120s)
-  tab = open_tab("/?card=SEND-MORE-MONEY")
+  tab = open_money()
   tab.set_storage_full(true)
   tab.press("7")
   tab.click("Dismiss")
@@ -294,7 +292,7 @@ test "the warning goes when another tab has saved all that was waiting" {
 
 test "a toast doesn't cover the warning" {
   set_time_limit(120s)
-  tab = open_tab("/?card=SEND-MORE-MONEY")
+  tab = open_money()
   tab.set_storage_full(true)
   tab.press("7")
   tab.click("Copy a link for a friend")

@@ -47,6 +47,7 @@ pub fn strikes(tab: BrowserTab) -> Text {
     .join(" ")
 }
 
+// The keys that solve SEND + MORE = MONEY.
 pub const answer = "d7e5y2n6r8o0s9m1"
 
 pub fn counts(tab: BrowserTab) -> Text { tab.texts(css(".counts")).join("") }

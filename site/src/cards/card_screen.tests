@@ -1,7 +1,8 @@
 import test_tabs { BrowserTab, css, open_blank_tab, open_tab }
 import ../office/helpers { audit, open_trolley_four }
+import ../page_helpers { move_to_chromium }
 import ./card_helpers {
-  ask, boxes, counts, highlighted, marks, open_money, progress_line, type_keys,
+  answer, ask, boxes, counts, highlighted, marks, open_money, progress_line, type_keys,
 }
 import ../rules/key { Digit }
 
@@ -124,8 +125,8 @@ test "typing goes on when a stray letter disables the key that has the focus" {
   set_time_limit(120s)
   tab = open_money()
 
-  // This moves the test to Chromium, which takes the focus from a disabled button.
-  _ = tab.bounding_box(css(".keypad"))
+  // Chromium takes the focus from a disabled button.
+  move_to_chromium(tab)
   tab.click("7")
   tab.press("w")
   type_keys(tab, "e5")
@@ -134,7 +135,7 @@ test "typing goes on when a stray letter disables the key that has the focus" {
 
 test "a solved card ignores a stray letter" {
   tab = open_money()
-  type_keys(tab, "d7e5y2n6r8o0s9m1w")
+  type_keys(tab, "{answer}w")
   expect progress_line(tab) == "It balances. The gateau is yours." and highlighted(tab) == "MM"
 }
 
@@ -176,7 +177,7 @@ test "a printed card is blank, whether it's wrong, half done or solved" {
   (keys, written) = each(
     ("d7e5y3", "SE5ND7MORE5MONE5Y3"),
     ("d7e5y2", "SE5ND7MORE5MONE5Y2"),
-    ("d7e5y2n6r8o0s9m1", "S9E5N6D7M1O0R8E5M1O0N6E5Y2"),
+    (answer, "S9E5N6D7M1O0R8E5M1O0N6E5Y2"),
   )
   type_keys(tab, keys)
   expect boxes(tab) == written and has_a_digit(tab) and tab.is_visible(css(".mark"))

@@ -1,10 +1,9 @@
 // Every saved gateau has its card in the box.
 import test_tabs { BrowserTab, css, open_blank_tab, open_tab, wait }
 import ../office/helpers { audit, day_book, open_trolley_four, pick, swap, wheel_in }
+import ../page_helpers { move_to_chromium, warning }
 
 with test_tabs
-
-const warning = "Your changes couldn't be saved on this device."
 
 test "a gateau that was won with storage full has its card saved with the day book" {
   set_time_limit(120s)
@@ -106,8 +105,8 @@ test "with room for a gateau but not its card, neither is saved until both can b
   set_time_limit(120s)
   tab = open_trolley_four()
 
-  // This moves the test to Chromium, whose storage really fills up.
-  _ = tab.bounding_box(css(".slip"))
+  // Only Chromium's storage really fills up.
+  move_to_chromium(tab)
   book = `{"sums":["NEST+SEED=LEASE"],"whispers":[]}`
   tab.store(:local, "trolley-4", book)
   room = `,"SEED+TEN=NEST"`.size

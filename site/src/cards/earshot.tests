@@ -1,11 +1,11 @@
 // A card hears typing wherever the focus is, unless a dialog is open.
 import test_tabs { BrowserTab, css, role }
+import ../page_helpers { move_to_chromium, warning }
 import ./card_helpers { boxes, cell, open_money, type_keys }
 
 with test_tabs
 
 const thanks = "The link is copied. It doesn’t give the answer away."
-const warning = "Your changes couldn't be saved on this device."
 
 test "typing goes on after a click on a notice's text" {
   set_time_limit(120s)
@@ -44,10 +44,10 @@ test "typing goes on after the storage warning is dismissed" {
   expect boxes(tab) == "SE5ND7MORE5MONE5Y" and not tab.is_visible(warning)
 }
 
-// Only Chromium moves the focus as a real browser does, and measuring something takes a test there.
+// Only Chromium moves the focus as a real browser does.
 fn open_with_both_notices() -> BrowserTab {
   tab = open_money()
-  _ = tab.bounding_box(css(".keypad"))
+  move_to_chromium(tab)
   tab.set_storage_full(true)
   type_keys(tab, "d1e2")
   tab.click("Copy a link for a friend")

@@ -1,5 +1,8 @@
 import test_tabs { css, open_blank_tab }
-import ./card_helpers { boxes, cell, highlighted, marks, open_money, shown_as, strikes, type_keys }
+import ../page_helpers { move_to_chromium }
+import ./card_helpers {
+  answer, boxes, cell, highlighted, marks, open_money, shown_as, strikes, type_keys,
+}
 
 with test_tabs
 
@@ -45,7 +48,7 @@ test "the sheet works whichever letter is chosen, or none, and doesn't change th
 test "a solved card takes no strikes, and Start again clears those that it has" {
   tab = open_money()
   tab.click(cell("tens", 0))
-  type_keys(tab, "d7e5y2n6r8o0s9m1")
+  type_keys(tab, answer)
   expect tab.count(css(".value:enabled")) == 0 and strikes(tab) == "S0 M0 tens0"
   tab.click("Start again")
   expect strikes(tab) == "S0 M0" and tab.count(css(".value:enabled")) == 86
@@ -55,8 +58,8 @@ test "typing goes on when a digit disables the row that has the focus" {
   set_time_limit(120s)
   tab = open_money()
 
-  // This moves the test to Chromium, which takes the focus from a disabled button.
-  _ = tab.bounding_box(css(".sheet"))
+  // Chromium takes the focus from a disabled button.
+  move_to_chromium(tab)
   tab.click(cell("D", 3))
   type_keys(tab, "7e5")
   expect boxes(tab) == "SE5ND7MORE5MONE5Y"

@@ -1,19 +1,16 @@
 import ./card
-import ./helpers { letter_of }
+import ./helpers { letter_of, money }
 
-// Its letters are met in the order D E Y N R O S M, and its answer is 75268091.
-const money = card.read("SEND-MORE-MONEY") catch _ { panic("it's a fair card") }
-
-fn marks_for(text: Str) -> List<Mark> { Attempt.read(money, text).marks() }
+fn marks_for(text: Str) -> List<Mark> { money(digits: text).attempt.marks() }
 
 test "a digit moves to the letter that it's written under" {
-  var attempt = Attempt.read(money, "75------")
+  var attempt = money(digits: "75------").attempt
   attempt.write(letter_of("D"), 5)
   expect attempt.text() == "5-------"
 }
 
 test "a saved attempt can't break the rules, whatever it says" {
-  expect Attempt.read(money, "11x2--00999").text() == "-1-2----"
+  expect money(digits: "11x2--00999").attempt.text() == "-1-2----"
 }
 
 test "a column is marked once its letters are filled in" {
@@ -39,7 +36,7 @@ test "a carry out of the last column is marked wrong" {
 }
 
 test "hints lead from any muddle to the answer" (digits: [Digit; 8]) {
-  var attempt = Attempt.read(money, digits.map(digit => "{digit}").join(""))
+  var attempt = money(digits: digits.map(digit => "{digit}").join("")).attempt
   for _ in 0..8 {
     expect attempt.is_solved() == attempt.marks().all(mark => mark == :balances)
     _ = attempt.reveal_one()

@@ -1,7 +1,4 @@
-import ./helpers { left_on, letter_of, row_of, sheet_of }
-
-// Its rows are D E Y N R O S M, and its answer is 75268091.
-fn money(digits: Str = "") -> Sheet { sheet_of("SEND-MORE-MONEY", digits: digits) }
+import ./helpers { left_on, letter_of, money, row_of, sheet_of }
 
 fn guess(name: Str, digit: Digit) -> Guess { Guess { letter: letter_of(name), digit } }
 

@@ -32,6 +32,9 @@ pub fn sheet_of(code: Str, digits: Str = "") -> Sheet {
   Sheet(Attempt.read(card.read(code) catch _ { panic("{code} isn't a card") }, digits))
 }
 
+// Its rows are D E Y N R O S M, and its answer is 75268091.
+pub fn money(digits: Str = "") -> Sheet { sheet_of("SEND-MORE-MONEY", digits: digits) }
+
 // What each row has left, such as "7 01234 01".
 pub fn left_on(sheet: Sheet) -> Text {
   sheet.rows().map(row => sheet.left(row).list().map(digit => "{digit}").join("")).join(" ")

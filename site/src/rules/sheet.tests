@@ -1,7 +1,4 @@
-import ./helpers { left_on, letter_of, row_of, sheet_of }
-
-// Its rows are D E Y N R O S M, and its answer is 75268091.
-fn money(digits: Str = "") -> Sheet { sheet_of("SEND-MORE-MONEY", digits: digits) }
+import ./helpers { left_on, letter_of, money, row_of, sheet_of }
 
 test "there's a row for each letter, and for each carry from the tens leftwards" {
   letters = ["D", "E", "Y", "N", "R", "O", "S", "M"].map(name => row_of(name))

@@ -1,4 +1,4 @@
-import ./helpers { row_of, sheet_of }
+import ./helpers { money, row_of, sheet_of }
 
 // Each row that the column narrows, with the values that its ways use.
 fn used_by(sheet: Sheet, column: Column) -> List<(Row, List<Digit>)>? {
@@ -6,13 +6,13 @@ fn used_by(sheet: Sheet, column: Column) -> List<(Row, List<Digit>)>? {
 }
 
 test "a short word adds nothing, and nothing is carried out of the last column" {
-  found = used_by(sheet_of("SEND-MORE-MONEY"), 4) else panic("it has a way")
+  found = used_by(money(), 4) else panic("it has a way")
   expect found == [(row_of("M"), [1]), (Row.carry(4), [1])]
 }
 
 test "different letters take different digits, and nothing is carried into the units" {
   // D + E ends in Y, so a 0 above the line would make Y the same as the other letter.
-  found = used_by(sheet_of("SEND-MORE-MONEY"), 0) else panic("it has a way")
+  found = used_by(money(), 0) else panic("it has a way")
   expect found.map(it => it.0) == [row_of("D"), row_of("E")]
   expect found.all(it => it.1 == [1, 2, 3, 4, 5, 6, 7, 8, 9])
 }
@@ -24,8 +24,8 @@ test "a letter that's in a column twice has one digit, and is listed once" {
 }
 
 test "a column may have no way, or nothing to strike" {
-  expect used_by(sheet_of("SEND-MORE-MONEY", digits: "753"), 0) is none
-  var sheet = sheet_of("SEND-MORE-MONEY", digits: "752")
+  expect used_by(money(digits: "753"), 0) is none
+  var sheet = money(digits: "752")
   sheet.tap(:carry(1), 0)
   expect narrowings(sheet, 0)?.size == 0
 }
