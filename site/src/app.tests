@@ -1,6 +1,7 @@
 import test_tabs { BrowserTab, css, open_blank_tab, open_tab, wait }
 import ./cards/card_helpers { boxes }
 import ./office/helpers { audit, open_trolley_four, pick, written }
+import ./saves { StoredBook, store_book, store_box, store_digits }
 
 with test_tabs
 
@@ -44,10 +45,10 @@ test "the day's trolley goes by the player's own date" {
 
 test "what was saved on an earlier visit is still there" {
   tab = open_blank_tab()
-  book = `{"sums": ["TEN+SEED=NEST", "TEN+USE=LEND"], "whispers": ["NEST+USE=LATER"]}`
-  tab.store(:local, "trolley-4", book)
-  tab.store(:local, "cards", `{"codes": ["TEN-SEED-NEST"]}`)
-  tab.store(:local, "card-TEN-SEED-NEST", `"7-98-"`)
+  book = StoredBook { sums: ["TEN+SEED=NEST", "TEN+USE=LEND"], whispers: ["NEST+USE=LATER"] }
+  store_book(tab, 4, book)
+  store_box(tab, ["TEN-SEED-NEST"])
+  store_digits(tab, "TEN-SEED-NEST", "7-98-")
   tab.visit("/?trolley=4")
   expect tab.texts(css(".helpings b")) == ["Gateau × 1", "Battenberg × 0", "Seed cake × 1"]
   expect tab.texts(css(".whisper")) == ["? + ? = LATER"]

@@ -1,13 +1,15 @@
 // A swap that meets full storage, another tab, or an audit that was left running.
+import json
 import test_tabs { css, wait }
 import ./office/helpers {
   audit, choose_to_swap, day_book, dot_says, offers_no_swap, open_trolley_four, pick, shelves, swap,
   wheel_in, written,
 }
+import ./saves { StoredBook, StoredSwap, store_book }
 
 with test_tabs
 
-const saved_scone = `{"swap": {"old_word": "SETTLE", "new_word": "SCONE"}}`
+const scone = StoredSwap { old_word: "SETTLE", new_word: "SCONE" }
 
 test "with storage full, a swap lasts on its own trolley, and is saved with the next sum" {
   set_time_limit(120s)
@@ -69,18 +71,21 @@ test "Dot turns a swap down if another tab has swapped or played first, heard or
   tab = open_trolley_four()
   choose_to_swap(tab, "SEED")
   tab.type("Put on", "cake")
-  (saved, why) = each((saved_scone, "one swap at a time"), (`{"sums": ["SEED+TEN=NEST"]}`, "fixed"))
-  tab.store(:local, "trolley-4", saved, is_heard: each(true, false))
+  (saved, why) = each(
+    (StoredBook { swap: scone }, "one swap at a time"),
+    (StoredBook { sums: ["SEED+TEN=NEST"] }, "fixed"),
+  )
+  store_book(tab, 4, saved, is_heard: each(true, false))
   tab.click("Swap")
-  expect tab.has_text(css(".dot-says"), why) and tab.stored(:local, "trolley-4") == saved
+  expect tab.has_text(css(".dot-says"), why)
+    and tab.stored(:local, "trolley-4") == json.encode(saved)
 }
 
 test "a word can't be put back once another tab has played, even unheard" {
   set_time_limit(120s)
   tab = open_trolley_four()
   swap(tab, "SETTLE", "SCONE")
-  played = saved_scone.replace(`{"swap"`, `{"sums": ["NEST+TEN=SCONE"], "swap"`)
-  tab.store(:local, "trolley-4", played, is_heard: false)
+  store_book(tab, 4, StoredBook { sums: ["NEST+TEN=SCONE"], swap: scone }, is_heard: false)
   tab.click("Put it back")
   expect tab.is_visible("Play has begun, love, so the words are fixed.")
   expect shelves(tab).ends_with("SCONE*") and tab.is_visible("Gateau × 1")
@@ -89,12 +94,8 @@ test "a word can't be put back once another tab has played, even unheard" {
 test "a hint goes by the newest words, even if this tab hasn't heard of them" {
   set_time_limit(120s)
   tab = open_trolley_four()
-  tab.store(
-    :local,
-    "trolley-4",
-    `{"swap": {"old_word": "NEST", "new_word": "TREAT"}}`,
-    is_heard: false,
-  )
+  treat = StoredSwap { old_word: "NEST", new_word: "TREAT" }
+  store_book(tab, 4, StoredBook { swap: treat }, is_heard: false)
   tab.click("Ask Dot for a hint")
   expect tab.texts(css(".whisper")) == ["? + ? = LATTE"]
 }

@@ -1,10 +1,10 @@
 // Work that the browser wouldn't save lasts until the page is closed or reloaded.
-import json
 import random
-import test_tabs { BrowserTab, css, open_blank_tab, open_tab, wait }
+import test_tabs { BrowserTab, css, open_blank_tab, wait }
 import ./cards/card_helpers { boxes, open_money, type_keys }
 import ./office/helpers { audit, day_book, open_trolley_four, pick, wheel_in }
 import ./page_helpers { warning }
+import ./saves { StoredBook, store_book, store_box }
 
 with test_tabs
 
@@ -112,8 +112,8 @@ test "the third gateau brings the receipt, whether or not it's saved" {
 
 test "a save builds on another tab's, even one that this tab hasn't heard of" {
   tab = open_trolley_four()
-  tab.store(:local, "trolley-4", `{"sums": ["TEN+USE=LEND"]}`, is_heard: false)
-  tab.store(:local, "cards", `{"codes": ["SEND-MORE-MONEY"]}`, is_heard: false)
+  store_book(tab, 4, StoredBook { sums: ["TEN+USE=LEND"] }, is_heard: false)
+  store_box(tab, ["SEND-MORE-MONEY"], is_heard: false)
   audit(tab, "SEED TEN NEST")
   expect tab.stored(:local, "trolley-4")
     == `{"sums":["TEN+USE=LEND","SEED+TEN=NEST"],"whispers":[]}`
@@ -156,14 +156,9 @@ fn open_card(tab: BrowserTab, which: Int) {
 
 fn store(tab: BrowserTab, work: Work, round: Round) {
   book = work.books[Int(round)]
-  whispers = json.encode(List.filled(book.hints, Text(round.hinted)))
-  tab.store(
-    :local,
-    "trolley-{round.number}",
-    "\{\"sums\": {json.encode(book.sums)}, \"whispers\": {whispers}}",
-  )
-  codes = work.filed.map(sum => sum.replace("+", "-").replace("=", "-"))
-  tab.store(:local, "cards", "\{\"codes\": {json.encode(codes)}}")
+  whispers = List.filled(book.hints, Text(round.hinted))
+  store_book(tab, round.number, StoredBook { sums: book.sums, whispers })
+  store_box(tab, work.filed.map(sum => sum.replace("+", "-").replace("=", "-")))
 }
 
 // Returns whether the sum is new to the day book.

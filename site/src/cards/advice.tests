@@ -1,4 +1,5 @@
 import test_tabs { BrowserTab, css, open_blank_tab, open_tab }
+import ../saves { store_digits }
 import ./card_helpers {
   answer, ask, boxes, cell, counts, highlighted, open_money, progress_line, shown_as, strikes,
   type_keys,
@@ -138,7 +139,7 @@ test "a hint counts for good, and leaves Battenberg until there's a reveal" {
 
 test "strikes and hints outlast a visit to the box with storage full, and no link carries them" {
   tab = open_blank_tab()
-  tab.store(:local, "card-SEND-MORE-MONEY", `"7-------"`)
+  store_digits(tab, "SEND-MORE-MONEY", "7-------")
   tab.visit("/?card=SEND-MORE-MONEY")
   expect counts(tab) == "0 hints · 0 reveals"
   tab.set_storage_full(true)

@@ -1,5 +1,6 @@
 import test_tabs { css, open_tab }
 import ../office/helpers { audit, open_trolley_four }
+import ../saves { store_box }
 
 with test_tabs
 
@@ -25,19 +26,19 @@ test "an empty box offers the specimen" {
 
 test "a saved card that isn't unique is left out" {
   tab = open_tab("/?box")
-  tab.store(:local, "cards", `{"codes": ["TEN-USE-LEND", "SEND-MORE-MONEY", "crumbs"]}`)
+  store_box(tab, ["TEN-USE-LEND", "SEND-MORE-MONEY", "crumbs"])
   tab.reload()
   expect tab.texts(css(".filed span")) == ["SEND", "MORE", "MONEY"]
 }
 
 test "the box shows each card's grade" {
   tab = open_trolley_four()
-  tab.store(:local, "cards", `{"codes": ["NET-TEN-TONE", "AREA-NEED-EARN"]}`)
+  store_box(tab, ["NET-TEN-TONE", "AREA-NEED-EARN"])
   audit(tab, "NEST USE LATER")
   tab.click("Card box (3)")
   expect tab.texts(css(".filed .grade")) == ["Fiendish", "Tricky", "Gentle"]
 
   // A card that's filed meanwhile moves the others along, with their grades.
-  tab.store(:local, "cards", `{"codes": ["NEST-USE-LATER", "NET-TEN-TONE"]}`)
+  store_box(tab, ["NEST-USE-LATER", "NET-TEN-TONE"])
   expect tab.texts(css(".filed .grade")) == ["Gentle", "Fiendish"]
 }

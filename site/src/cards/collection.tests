@@ -2,6 +2,7 @@
 import test_tabs { BrowserTab, css, open_blank_tab, open_tab, wait }
 import ../office/helpers { audit, day_book, open_trolley_four, pick, swap, wheel_in }
 import ../page_helpers { move_to_chromium, warning }
+import ../saves { StoredBook, store_book, store_box }
 
 with test_tabs
 
@@ -22,7 +23,7 @@ test "a gateau that was won with storage full has its card saved with the day bo
 test "a box that lacks a saved gateau's card gets it back when its trolley is opened" {
   set_time_limit(120s)
   tab = open_blank_tab()
-  tab.store(:local, "trolley-4", `{"sums": ["SEED+TEN=NEST", "TEN+USE=LEND"]}`)
+  store_book(tab, 4, StoredBook { sums: ["SEED+TEN=NEST", "TEN+USE=LEND"] })
   tab.visit("/?trolley=4")
   expect tab.is_visible("Card box (1)")
   tab.reload()
@@ -82,11 +83,12 @@ test "opening a trolley files just the cards that are missing, and warns only if
   tab = open_blank_tab()
 
   // The last is unique, but SCONE isn't on the trolley, so it's no gateau here.
-  sums = `["SEED+TEN=NEST", "TEN+SEED=NEST", "TEN+USE=LEND", "NEST+USE=LATER", "NEST+TEN=SCONE"]`
-  tab.store(:local, "trolley-4", "\{\"sums\": {sums}}")
+  sums: List<Text> = [
+    "SEED+TEN=NEST", "TEN+SEED=NEST", "TEN+USE=LEND", "NEST+USE=LATER", "NEST+TEN=SCONE",
+  ]
+  store_book(tab, 4, StoredBook { sums })
   is_missing = each(true, false)
-  other_card = if is_missing { "" } else { `, "NEST-USE-LATER"` }
-  tab.store(:local, "cards", "\{\"codes\": [\"TEN-SEED-NEST\"{other_card}]}")
+  store_box(tab, if is_missing { ["TEN-SEED-NEST"] } else { ["TEN-SEED-NEST", "NEST-USE-LATER"] })
   tab.visit("/?box")
   tab.set_storage_full(true)
   wheel_in(tab, 4)
@@ -107,8 +109,8 @@ test "with room for a gateau but not its card, neither is saved until both can b
 
   // Only Chromium's storage really fills up.
   move_to_chromium(tab)
-  book = `{"sums":["NEST+SEED=LEASE"],"whispers":[]}`
-  tab.store(:local, "trolley-4", book)
+  store_book(tab, 4, StoredBook { sums: ["NEST+SEED=LEASE"], whispers: [] })
+  book = tab.stored(:local, "trolley-4") else panic("it has just been stored")
   room = `,"SEED+TEN=NEST"`.size
   tab.store(:local, "x", "x".repeat(quota - "x".size - "trolley-4".size - book.size - room))
   audit(tab, "SEED TEN NEST")

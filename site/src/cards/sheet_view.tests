@@ -1,5 +1,6 @@
 import test_tabs { css, open_blank_tab }
 import ../page_helpers { move_to_chromium }
+import ../saves { store_digits }
 import ./card_helpers {
   answer, boxes, cell, highlighted, marks, open_money, shown_as, strikes, type_keys,
 }
@@ -67,7 +68,7 @@ test "typing goes on when a digit disables the row that has the focus" {
 
 test "a card that was saved as just its digits has a new sheet" {
   tab = open_blank_tab()
-  tab.store(:local, "card-SEND-MORE-MONEY", `"7-------"`)
+  store_digits(tab, "SEND-MORE-MONEY", "7-------")
   tab.visit("/?card=SEND-MORE-MONEY")
   expect boxes(tab) == "SEND7MOREMONEY" and strikes(tab) == "S0 M0"
   tab.click(cell("E", 3))

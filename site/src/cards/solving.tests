@@ -1,6 +1,7 @@
 import random
 import test_tabs { BrowserTab, css, open_blank_tab, open_tab }
 import ../office/helpers { audit, open_trolley_four }
+import ../saves { StoredHelp, store_box, store_help }
 import ./card_helpers {
   answer, ask, boxes, cell, counts, open_money, progress_line, strikes, type_keys,
 }
@@ -45,7 +46,7 @@ test "unsaved help and another tab's both count, and what they share counts once
 
 test "a change keeps the help that this tab hadn't heard of" {
   tab = open_money()
-  tab.store(:local, "card-SEND-MORE-MONEY", `{"help": {"hints": 2}}`, is_heard: false)
+  store_help(tab, "SEND-MORE-MONEY", StoredHelp { hints: 2 }, is_heard: false)
   (button, expected) = each(
     ("7", "2 hints · 0 reveals"),
     ("Start again", "2 hints · 0 reveals"),
@@ -83,8 +84,8 @@ test "help counts on a sum either way up, and each way up keeps its own digits" 
 test "help that an earlier visit saved each way up counts once on both" {
   set_time_limit(120s)
   tab = open_blank_tab()
-  tab.store(:local, "card-SEED-TEN-NEST", `{"help": {"hints": 1}}`)
-  tab.store(:local, "card-TEN-SEED-NEST", `{"help": {"reveals": 1}}`)
+  store_help(tab, "SEED-TEN-NEST", StoredHelp { hints: 1 })
+  store_help(tab, "TEN-SEED-NEST", StoredHelp { reveals: 1 })
   for code in ["SEED-TEN-NEST", "TEN-SEED-NEST", "SEED-TEN-NEST", "TEN-SEED-NEST"] {
     tab.visit("/?card={code}")
     expect counts(tab) == "1 hint · 1 reveal"
@@ -108,7 +109,7 @@ test "each way up has its own grade" {
 
 test "the cake goes by help on the other way up that this tab hadn't heard of" {
   tab = open_tab("/?card=TEN-SEED-NEST")
-  tab.store(:local, "card-SEED-TEN-NEST", `{"help": {"hints": 1}}`, is_heard: false)
+  store_help(tab, "SEED-TEN-NEST", StoredHelp { hints: 1 }, is_heard: false)
   type_keys(tab, "t9e8n7s6d2")
   expect progress_line(tab) == "It balances. The Battenberg is yours."
 }
@@ -123,7 +124,7 @@ type Step = hint | reveal_a_letter | fill_or_free_storage | another_tab_reveals
 // This goes by way of the box, since loading the page would lose what's unsaved.
 fn turn_to(tab: BrowserTab, code: Str, is_full: Bool) {
   tab.set_storage_full(false)
-  tab.store(:local, "cards", "\{\"codes\": [\"{code}\"]}")
+  store_box(tab, [code])
   tab.set_storage_full(is_full)
   tab.click("Card box (1)")
   tab.click(css(".filed"))

@@ -1,4 +1,5 @@
 import test_tabs { BrowserTab, css, open_blank_tab, open_tab, role, wait }
+import ../saves { StoredBook, store_book }
 import ./helpers {
   audit, choose_to_swap, dot_says, offers_no_swap, open_trolley_four, pick, shelves, swap, written,
 }
@@ -117,7 +118,7 @@ test "a sum in the day book fixes the words, even one with no solution" {
 test "a day book from before there were swaps keeps its gateau, and its words" {
   set_time_limit(120s)
   tab = open_blank_tab()
-  tab.store(:local, "trolley-4", `{"sums":["SEED+TEN=NEST"],"whispers":[]}`)
+  store_book(tab, 4, StoredBook { sums: ["SEED+TEN=NEST"], whispers: [] })
   tab.visit("/?trolley=4")
   expect offers_no_swap(tab) and shelves(tab) == as_dealt and tab.is_visible("Gateau × 1")
 }
