@@ -55,3 +55,10 @@ pub fn counts(tab: BrowserTab) -> Text { tab.texts(css(".counts")).join("") }
 pub fn ask(tab: BrowserTab, times: Int = 1) {
   for _ in 0..times { tab.click("Ask Mr Grudge") }
 }
+
+pub fn open_the_largest_card() -> BrowserTab {
+  tab = open_tab("/?card=MEND-STATE-DOLLAR")
+  ask(tab, times: 5)
+  expect tab.count(css(".line")) == 15 and tab.is_visible(css(".reason"))
+  tab
+}

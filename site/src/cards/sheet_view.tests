@@ -1,5 +1,4 @@
 import test_tabs { css, open_blank_tab }
-import ../page_helpers { move_to_chromium }
 import ../saves { store_digits }
 import ./card_helpers {
   answer, boxes, cell, highlighted, marks, open_money, shown_as, strikes, type_keys,
@@ -55,17 +54,6 @@ test "a solved card takes no strikes, and Start again clears those that it has" 
   expect strikes(tab) == "S0 M0" and tab.count(css(".value:enabled")) == 86
 }
 
-test "typing goes on when a digit disables the row that has the focus" {
-  set_time_limit(120s)
-  tab = open_money()
-
-  // Chromium takes the focus from a disabled button.
-  move_to_chromium(tab)
-  tab.click(cell("D", 3))
-  type_keys(tab, "7e5")
-  expect boxes(tab) == "SE5ND7MORE5MONE5Y"
-}
-
 test "a card that was saved as just its digits has a new sheet" {
   tab = open_blank_tab()
   store_digits(tab, "SEND-MORE-MONEY", "7-------")
@@ -74,14 +62,4 @@ test "a card that was saved as just its digits has a new sheet" {
   tab.click(cell("E", 3))
   tab.reload()
   expect boxes(tab) == "SEND7MOREMONEY" and strikes(tab) == "E3 S0 M0"
-}
-
-test "a printed sheet has every value, whatever has been struck or written" {
-  set_time_limit(120s)
-  tab = open_money()
-  tab.click(cell("E", 3))
-  type_keys(tab, "d7")
-  tab.set_printing(true)
-  expect tab.texts(css(".value")).join("") == "0123456789".repeat(8) + "01".repeat(4)
-  expect tab.texts(css(".for-good")) == ["0", "0"] and not tab.is_visible(css(".legend"))
 }

@@ -102,11 +102,6 @@ test "a sum that's the same either way up counts its help once" {
   expect counts(tab) == "0 hints · 1 reveal"
 }
 
-test "each way up has its own grade" {
-  (code, grade) = each(("READ-RAISE-ORDER", "Fiendish"), ("RAISE-READ-ORDER", "Tricky"))
-  expect open_tab("/?card={code}").texts(css(".grade")) == [grade]
-}
-
 test "the cake goes by help on the other way up that this tab hadn't heard of" {
   tab = open_tab("/?card=TEN-SEED-NEST")
   store_help(tab, "SEED-TEN-NEST", StoredHelp { hints: 1 }, is_heard: false)

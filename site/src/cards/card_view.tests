@@ -1,8 +1,8 @@
-// A card's buttons stay where they are, so that a finger can go on pressing one spot.
+// A card fits its window, and its buttons stay put, so that a finger can go on pressing one spot.
 import random
-import test_tabs { BoundingBox, BrowserTab, css, open_tab }
+import test_tabs { BoundingBox, BrowserTab, css, open_blank_tab, open_tab }
 import ../finger { middle_of, press_at }
-import ./card_helpers { ask, boxes, counts, progress_line }
+import ./card_helpers { ask, boxes, counts, open_the_largest_card, progress_line }
 
 with test_tabs
 
@@ -70,4 +70,23 @@ test "no play moves a card's buttons, puts another in their place, or shortens t
 
   link = tab.bounding_box("Now find a sum to send back")
   expect not (at_first + keypad).any(place => place.overlaps(link))
+}
+
+// The page clips what overflows it, so each part is measured by itself.
+test "the largest card fits a phone, with a hint showing" {
+  set_time_limit(120s)
+  tab = open_the_largest_card()
+  tab.resize(360, 640)
+  expect not tab.overflows_horizontally(css("html, .puzzle-card, .sheet, .line, .advice"))
+  for part in tab.bounding_boxes(css(".puzzle-card, .box, .digit, .value, .reason, button")) {
+    expect part.x >= 0.0 and part.x + part.width <= 360.0
+  }
+}
+
+test "a card that's taller than the window opens at the masthead" {
+  set_time_limit(120s)
+  tab = open_blank_tab()
+  tab.resize(360, 800)
+  tab.visit("/?card=MEND-STATE-DOLLAR")
+  expect tab.bounding_box(css(".masthead")).y == 0.0
 }

@@ -1,9 +1,101 @@
-// A card hears typing wherever the focus is, unless a dialog is open.
 import test_tabs { BrowserTab, css, role }
 import ../page_helpers { move_to_chromium, warning }
-import ./card_helpers { boxes, cell, open_money, type_keys }
+import ./card_helpers {
+  answer, boxes, cell, highlighted, marks, open_money, progress_line, type_keys,
+}
 
 with test_tabs
+
+test "a letter can be typed as the capital that the card shows" {
+  tab = open_money()
+  type_keys(tab, "d7")
+  tab.press("shift+s")
+  tab.press("9")
+  expect boxes(tab) == "S9END7MOREMONEY"
+}
+
+test "a letter that isn't on the card leaves no letter chosen, until one that is" {
+  tab = open_money()
+  type_keys(tab, "d7w5")
+  expect boxes(tab) == "SEND7MOREMONEY"
+  tab.press("backspace")
+  expect boxes(tab) == "SEND7MOREMONEY" and highlighted(tab) == ""
+  expect progress_line(tab) == "There’s no W on this card. Pick another letter."
+  type_keys(tab, "e5")
+  expect boxes(tab) == "SE5ND7MORE5MONE5Y" and highlighted(tab) == "EEE"
+  expect progress_line(tab) == "Choose a digit for E, or pick another letter."
+}
+
+test "after a stray letter, the keypad and Rub out do nothing, and a letter can be revealed" {
+  tab = open_money()
+  type_keys(tab, "d7")
+  tab.press("shift+q")
+  expect tab.count(css(".digit:disabled")) == 10
+  tab.click("Rub out")
+  expect boxes(tab) == "SEND7MOREMONEY"
+  tab.click("Reveal a letter")
+  expect boxes(tab) == "SE5ND7MORE5MONE5Y" and highlighted(tab) == "EEE"
+}
+
+test "a stray letter is named even if a column has a cross, and Start again chooses the first" {
+  tab = open_money()
+  type_keys(tab, "d7e5y3z")
+  expect marks(tab) == "····✗"
+  expect progress_line(tab) == "There’s no Z on this card. Pick another letter."
+  tab.click("Start again")
+  expect boxes(tab) == "SENDMOREMONEY" and highlighted(tab) == "D"
+}
+
+test "a solved card ignores a stray letter" {
+  tab = open_money()
+  type_keys(tab, "{answer}w")
+  expect progress_line(tab) == "It balances. The gateau is yours." and highlighted(tab) == "MM"
+}
+
+test "no letter is chosen or stray with Ctrl, Alt or Command" {
+  set_time_limit(120s)
+  tab = open_money()
+  for modifier in ["ctrl", "alt", "meta"] {
+    for letter in "abcdefghijklmnopqrstuvwxyz".chars {
+      tab.press("{modifier}+{letter}")
+      expect highlighted(tab) == "D"
+    }
+  }
+}
+
+test "a friend can read the rules or click on the title, and then go on typing" {
+  tab = open_money()
+  tab.click("Rules")
+  tab.click("Understood")
+  type_keys(tab, "s9")
+  expect boxes(tab) == "S9ENDMOREMONEY"
+  tab.click(css("h1"))
+  type_keys(tab, "d7")
+  expect boxes(tab) == "S9END7MOREMONEY"
+}
+
+test "typing goes on when a stray letter disables the key that has the focus" {
+  set_time_limit(120s)
+  tab = open_money()
+
+  // Chromium takes the focus from a disabled button.
+  move_to_chromium(tab)
+  tab.click("7")
+  tab.press("w")
+  type_keys(tab, "e5")
+  expect boxes(tab) == "SE5ND7MORE5MONE5Y"
+}
+
+test "typing goes on when a digit disables the row that has the focus" {
+  set_time_limit(120s)
+  tab = open_money()
+
+  // Chromium takes the focus from a disabled button.
+  move_to_chromium(tab)
+  tab.click(cell("D", 3))
+  type_keys(tab, "7e5")
+  expect boxes(tab) == "SE5ND7MORE5MONE5Y"
+}
 
 const thanks = "The link is copied. It doesn’t give the answer away."
 
