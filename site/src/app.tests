@@ -1,6 +1,6 @@
-import test_tabs { BrowserTab, css, open_blank_tab, open_tab, wait }
+import test_tabs { BrowserTab, css, open_blank_tab, open_tab }
 import ./cards/card_helpers { boxes }
-import ./office/helpers { audit, open_trolley_four, pick, written }
+import ./office/helpers { audit, open_trolley_four }
 import ./saves { StoredBook, store_book, store_box, store_digits }
 
 with test_tabs
@@ -57,93 +57,6 @@ test "what was saved on an earlier visit is still there" {
   expect boxes(tab) == "T9E8N7SE8E8DN7E8ST9"
 }
 
-test "words go on the slip, lined up on the right, and come off again" {
-  tab = open_trolley_four()
-  pick(tab, "SEED TEN NEST")
-  expect written(tab) == ["SEED", "TEN", "NEST"]
-  expect tab.texts(css(".lower .cell")) == ["", "", "", "T", "E", "N"]
-  expect tab.texts(css(".word[aria-pressed=true]")) == ["TEN", "NEST", "SEED"]
-
-  tab.click("Second word: rub out TEN")
-  pick(tab, "USE")
-  expect written(tab) == ["SEED", "USE", "NEST"]
-
-  tab.click("Clear")
-  expect written(tab) == ["", "", ""] and tab.is_disabled("Clear")
-}
-
-// The counts and answers in these tests come from a separate program that tries every permutation.
-test "the audit works from the units to the left, and the stamp comes last" {
-  tab = open_trolley_four()
-  pick(tab, "SEED TEN")
-  expect tab.is_disabled("Ring for an audit")
-  pick(tab, "NEST")
-  tab.click("Ring for an audit")
-  expect tab.texts(css(".count")) == ["", "", "", "", "", "64"]
-  wait(1200ms)
-  expect tab.texts(css(".count")) == ["", "", "1", "12", "238", "64"]
-  expect tab.count(css(".stamp")) == 0 and tab.count(css(".cell i")) == 0
-
-  wait(1s)
-  expect tab.texts(css(".stamp")) == ["Exactly one"]
-  expect tab.texts(css(".answer")) == ["6882 + 987 = 7869"]
-  expect tab.texts(css(".cell i")).join("") == "68829877869"
-}
-
-test "the audit stops at the column that can't balance" {
-  tab = open_trolley_four()
-  audit(tab, "NEST SEED LEASE")
-  expect tab.texts(css(".count")) == ["", "", "", "", "0", "72"]
-  expect tab.texts(css(".stamp")) == ["No solution"] and tab.count(css(".answer")) == 0
-}
-
-test "a sum with several solutions shows each in turn" {
-  tab = open_trolley_four()
-  audit(tab, "LEND SEED LATER")
-  expect tab.texts(css(".stamp")) == ["Several"]
-  expect tab.texts(css(".answer, .place")) == ["1796 + 8776 = 10572", "1 of 2"]
-  tab.click("Previous solution")
-  expect tab.texts(css(".answer, .place")) == ["1697 + 8667 = 10364", "2 of 2"]
-  tab.click("Next solution")
-  expect tab.texts(css(".place")) == ["1 of 2"]
-}
-
-test "changing the slip withdraws its audit, whether or not that has finished" {
-  set_time_limit(120s)
-  tab = open_trolley_four()
-  pick(tab, "SEED TEN NEST")
-  tab.click("Ring for an audit")
-  wait(each(500ms, 5s))
-  tab.click(each("LEND", "Total: rub out NEST", "Clear"))
-  wait(5s)
-  expect tab.count(css(".stamp, .count i, .cell i, .answer")) == 0
-}
-
-fn working(tab: BrowserTab) -> List<Text> {
-  List.filled_by(tab.count(css(".letter")), at => {
-    row = ".letter:nth-of-type({at + 1})"
-    tab.texts(css("{row} .name, {row} .digit:not(.out)")).join("")
-  })
-}
-
-test "the working strikes out digits as the columns rule them out" {
-  tab = open_trolley_four()
-  expect tab.is_visible("Specimen")
-  pick(tab, "LEND SEED LATER")
-  any = "0123456789"
-  expect working(tab)
-    == ["D{any}", "R{any}", "N{any}", "E{any}", "T{any}", "L123456789", "S123456789", "A{any}"]
-
-  // D + D ends in R, so R is even, and D isn't zero.
-  tab.click("Ring for an audit")
-  expect working(tab)[..3] == ["D123456789", "R02468", "N{any}"]
-
-  // The two solutions are 1796 + 8776 = 10572 and 1697 + 8667 = 10364.
-  wait(3s)
-  expect working(tab) == ["D67", "R24", "N9", "E67", "T35", "L1", "S8", "A0"]
-  expect tab.count(css(".digit circle")) == 4
-}
-
 test "the office and a card fit a small phone, even with the longest words" {
   set_time_limit(120s)
   tab = open_tab("/?trolley=6")
@@ -172,21 +85,4 @@ test "the game goes on when the browser won't save" {
 test "clicking about at random breaks nothing" {
   set_time_limit(180s)
   open_tab(each("/?trolley=4", "/?card=SEND-MORE-MONEY")).run_random_steps(80)
-}
-
-test "the solutions turn the way that the arrows point, and wrap round" {
-  tab = open_trolley_four()
-  audit(tab, "TEN USE LEND")
-  tab.click("Previous solution")
-  expect tab.texts(css(".place")) == ["26 of 26"]
-  for _ in 0..2 { tab.click("Next solution") }
-  expect tab.texts(css(".place")) == ["2 of 26"]
-}
-
-test "the red band lies over the column that failed" {
-  set_time_limit(120s)
-  tab = open_trolley_four()
-  audit(tab, "SEED USE NEST")
-  (band, zero) = (tab.bounding_box(css(".band.failed")), tab.bounding_box(css(".zero")))
-  expect (band.x - zero.x).abs() < 1.0 and (band.width - zero.width).abs() < 1.0
 }

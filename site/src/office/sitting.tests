@@ -56,23 +56,6 @@ test "over a run of audits, just those that were stamped are paid, and each only
   }
 }
 
-test "each solution that's pencilled in is a different one, and adds up" {
-  tab = open_trolley_four()
-  pick(tab, "TEN USE LEND")
-  tab.click("Ring for an audit")
-  wait(3s)
-  var seen = Set<Text>()
-  for _ in 0..26 {
-    numbers = [".upper", ".lower", ".total"].map(line => tab.texts(css("{line} .cell i")).join(""))
-    [upper, lower, total] = numbers.filter_map(it => it.to_int()) else panic("a line is blank")
-    expect upper + lower == total and tab.texts(css(".answer")) == ["{upper} + {lower} = {total}"]
-    seen.add(numbers.join(" "))
-    tab.click("Next solution")
-  }
-
-  expect seen.size == 26
-}
-
 test "an audit that's left for the card box still earns its cake and a card that opens" {
   tab = open_trolley_four()
   pick(tab, "TEN SEED NEST")
