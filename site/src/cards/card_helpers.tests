@@ -62,3 +62,5 @@ pub fn open_the_largest_card() -> BrowserTab {
   expect tab.count(css(".line")) == 15 and tab.is_visible(css(".reason"))
   tab
 }
+
+pub fn open_box(tab: BrowserTab) { tab.click(css("a[href='?box']")) }

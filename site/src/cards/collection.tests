@@ -3,6 +3,7 @@ import test_tabs { BrowserTab, css, open_blank_tab, open_tab, wait }
 import ../office/helpers { audit, day_book, open_trolley_four, pick, swap, wheel_in }
 import ../page_helpers { move_to_chromium, warning }
 import ../saves { StoredBook, store_book, store_box }
+import ./card_helpers { open_box }
 
 with test_tabs
 
@@ -48,7 +49,7 @@ fn make(tab: BrowserTab, change: Change) {
     :ring_and_leave => {
       pick(tab, "TEN USE LEND")
       tab.click("Ring for an audit")
-      tab.click(css("a[href='?box']"))
+      open_box(tab)
       wait(3s)
     }
     :ask_dot => tab.click("Ask Dot for a hint")
