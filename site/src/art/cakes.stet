@@ -1,5 +1,5 @@
 // Slices of cake. Each stands on the bottom edge of a box that's 100 wide and 84 high.
-import ../rules/daybook { Cake }
+import ../rules/cake { Cake }
 
 pub view Slice(cake: Cake, ...svg) {
   <svg viewBox="0 0 100 84" aria-hidden="true" ...>

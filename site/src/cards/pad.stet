@@ -2,7 +2,7 @@
 import ../art/cakes { Slice }
 import ../art/sprinkles { Sprinkles }
 import ../art/staff { Portrait }
-import ../rules/daybook { Cake }
+import ../rules/cake { Cake }
 import ../rules/key { Digit }
 import ../rules/word { letter_name }
 import ./progress_line

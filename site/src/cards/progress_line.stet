@@ -1,12 +1,12 @@
 // The line above a card's keypad, which says how the attempt stands.
 import ../rules/attempt { Attempt }
-import ../rules/daybook { Cake }
+import ../rules/cake { Cake }
 import ../rules/word { Letter, letter_name }
 
 // `named` is the letter that was last typed, tapped or revealed.
 pub fn text(attempt: Attempt, named: Letter, cake: Cake) -> Text {
   name = letter_name(named)
-  if attempt.is_solved() { return "It balances. The {cake_name(cake)} is yours." }
+  if attempt.is_solved() { return "It balances. The {cake.noun} is yours." }
   if not attempt.puzzle.sum.uses(named) {
     return "There’s no {name} on this card. Pick another letter."
   }
@@ -14,10 +14,4 @@ pub fn text(attempt: Attempt, named: Letter, cake: Cake) -> Text {
   if attempt.marks().has(:wrong) { return "A column with a cross doesn’t add up." }
   if attempt.may_write(named, 0) { return "Choose a digit for {name}, or pick another letter." }
   "{name} begins a word, so it can’t be zero."
-}
-
-table cake_name(cake: Cake) -> Str {
-  :gateau     => "gateau"
-  :battenberg => "Battenberg"
-  :seed_cake  => "seed cake"
 }

@@ -1,7 +1,8 @@
 // The receipt for a trolley whose top shelf has been cleared.
 import widgets/dialog { Dialog }
 import ../art/cakes { Slice }
-import ../rules/daybook { Cake, goal_for }
+import ../rules/cake { Cake }
+import ../rules/daybook { goal_for }
 import ../rules/trolley { last_number }
 import ../sharing
 import ./sitting { sitting }
@@ -31,7 +32,7 @@ pub view Receipt(play: sitting) {
     <p>"Received from {@title}, with the office’s grudging admiration:"</p>
     <dl>
       for cake in Cake.all {
-        <div><dt>{cake.title}</dt><dd>{play.book.slices_of(cake)}</dd></div>
+        <div><dt>{cake.title()}</dt><dd>{play.book.slices_of(cake)}</dd></div>
       }
       <div class="effort"><dt>"Sums audited"</dt><dd>{@audits}</dd></div>
       <div><dt>"Hints from Dot"</dt><dd>{play.hints_taken}</dd></div>

@@ -1,16 +1,13 @@
 // What the accountants have to say at each point.
 import ../art/staff { Mood, Person }
 import ../rules/audit { Audit }
+import ../rules/column { column_name }
 import ../rules/daybook { Entry }
 import ../rules/hearing { Hearing }
 import ../rules/objection { Objection }
 import ../rules/slip { Slip }
 
 pub data Remark { speaker: Person, mood: Mood, text: Text }
-
-const column_names: List<Text> = [
-  "units", "tens", "hundreds", "thousands", "ten thousands", "hundred thousands",
-]
 
 // `is_repeat` is whether the day book has the slip's sum already.
 pub fn on_slip(slip: Slip, is_repeat: Bool) -> Remark {
@@ -71,16 +68,16 @@ pub fn on_hearing(hearing: Hearing, is_repeat: Bool) -> Remark {
 
 fn progress(hearing: Hearing) -> Text {
   ways = hearing.latest()?.ways else 0
-  "Adding the {column_name(hearing)}… that leaves {ways.with_noun("way", "ways")}."
+  "Adding the {latest_column(hearing)}… that leaves {ways.with_noun("way", "ways")}."
 }
 
 fn refusal(hearing: Hearing) -> Text {
   reason = objection.to(hearing.audit.sum).map(complaint)
-    else "It comes apart in the {column_name(hearing)}, whichever digits we try."
+    else "It comes apart in the {latest_column(hearing)}, whichever digits we try."
   "{reason} No solution, and no cake."
 }
 
-fn column_name(hearing: Hearing) -> Str { column_names[hearing.columns_done - 1] }
+fn latest_column(hearing: Hearing) -> Str { column_name(hearing.columns_done - 1) }
 
 fn payment(audit: Audit, is_repeat: Bool) -> Str {
   if is_repeat { return "You have had the cake for it already." }

@@ -2,7 +2,8 @@
 import fields
 import extra/data_table
 import ../art/cakes { Cherry, Slice }
-import ../rules/daybook { Cake, Entry, most_solutions_for_battenberg }
+import ../rules/cake { Cake }
+import ../rules/daybook { Entry, most_solutions_for_battenberg }
 import ../rules/hints
 import ./sitting { sitting }
 
@@ -27,7 +28,7 @@ view Plate(play: sitting) {
       for cake in Cake.all {
         slices = play.book.slices_of(cake)
         <li class.none={slices == 0}>
-          <div><b>"{cake.title} × {slices}"</b><small>{tariff(cake)}</small></div>
+          <div><b>"{cake.title()} × {slices}"</b><small>{tariff(cake)}</small></div>
           <div class="pile">
             for _ in 0..max(1, slices) { <span><Slice cake={cake} width="76"/></span> }
           </div>
@@ -45,7 +46,7 @@ fn row_for(place: Int, entry: Entry) -> Row {
     place,
     sum: entry.sum.spaced(),
     solutions: entry.solutions,
-    cake: entry.cake?.title else "None",
+    cake: entry.cake?.title() else "None",
   }
 }
 

@@ -1,16 +1,11 @@
 // The office's record of the sums that it has audited from one trolley, and of the cake released.
 import ./audit { Audit }
+import ./cake { Cake }
 import ./key { Key }
 import ./sum {
   Sum, alike_sums_have_the_same_count, are_alike, has_solutions, is_unique, solves, written,
 }
 import ./trolley { Trolley, can_be_stacked, is_made_from }
-
-pub table Cake | title: Str {
-  gateau       | "Gateau"
-  battenberg   | "Battenberg"
-  seed_cake    | "Seed cake"
-}
 
 pub const most_solutions_for_battenberg = 9
 

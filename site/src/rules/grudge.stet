@@ -1,4 +1,5 @@
 // Mr Grudge's hints. Only a mistake and a long audit look at the answer.
+import ./column { Column }
 import ./doubt { doubts, mistakes }
 import ./key { Digit }
 import ./reasons {
@@ -6,7 +7,7 @@ import ./reasons {
   a_wrong_digit_is_left, follows, has_no_last_digit, is_carried_out, is_dead_end, is_last_digit,
   is_nearer, is_open, is_right, is_true_of, what_follows_is_sound, what_follows_settles_something,
 }
-import ./sheet { Column, Row, Sheet }
+import ./sheet { Row, Sheet }
 import ./sum { solves }
 import ./values { only }
 import ./ways { Narrowing }

@@ -1,6 +1,6 @@
 // The help that has been taken on a card, and the cake that it leaves.
 import json { Json }
-import ./daybook { Cake }
+import ./cake { Cake }
 
 pub data Help { hints: Size = 0, reveals: Size = 0 }
 pub Help is Json

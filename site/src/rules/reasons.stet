@@ -1,9 +1,10 @@
 // What it means for a hint to be true and to be carried out, and why hints lead to the answer. This
 // is only for proofs.
+import ./column { Column }
 import ./doubt { doubts, doubts_fall, mistakes, mistakes_fall }
 import ./grudge { DeadEnd, Guess, Hint }
 import ./key { Digit }
-import ./sheet { Column, Row, Sheet, the_truth_is_left }
+import ./sheet { Row, Sheet, the_truth_is_left }
 import ./ways { Narrowing, has_a_way, the_answer_is_a_way }
 import ./word { Letter }
 

@@ -1,12 +1,10 @@
 // A card's working sheet: the digits that are written, and the values that are struck out.
 import ./attempt { Attempt }
+import ./column { Column }
 import ./key { Digit }
 import ./steps { carries_are_nought_or_one, owed }
 import ./values { Values, all_digits, both_carries, only }
 import ./word { Letter, alphabet_size, longest_word }
-
-// The units are column 0.
-pub type Column = Int where 0 <= it < longest_word
 
 pub type Row = letter(Letter) | carry(into: Column)
 

@@ -1,17 +1,9 @@
 // What Mr Grudge says of a hint, and what he points at.
+import ./column { Column, column_name }
 import ./grudge { DeadEnd, Guess, Hint, Refutation }
-import ./sheet { Column, Row }
+import ./sheet { Row }
 import ./values { Values }
 import ./word { letter_name }
-
-pub table column_name(column: Column) -> Str {
-  0 => "units"
-  1 => "tens"
-  2 => "hundreds"
-  3 => "thousands"
-  4 => "ten thousands"
-  5 => "hundred thousands"
-}
 
 pub fn reason(hint: Hint) -> Text {
   match hint {
