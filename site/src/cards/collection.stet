@@ -16,24 +16,27 @@ pub live puzzles: List<Puzzle> = @kept.value.codes.reversed().filter_map(code =>
 })
 
 // Files a card, and saves the whole box, with any other cards that were waiting.
-pub fn add_and_save_all(sum: Sum) { @kept.save_with_backlog(it => it.file(card.code_for(sum))) }
+pub fn add_and_save_all(sum: Sum) { @kept.save_with_backlog(it => it.file(sum)) }
 
 // Files these cards, and saves no others. Returns false if they can't be saved, though the box has
 // them either way.
 pub fn add_and_save_just(sums: [Sum]) -> Bool {
   @kept.save_without_backlog(it => {
-    for sum in sums { it.file(card.code_for(sum)) }
+    for sum in sums { it.file(sum) }
   })
 }
 
 // A card is filed once, whichever way up its first two words are.
-fn Saved.file(edit self, code: Text) {
-  [upper, lower, total] = code.split('-').list() else return
-  if not @codes.has(code) and not @codes.has("{lower}-{upper}-{total}") { @codes.push(code) }
+fn Saved.file(edit self, sum: Sum) {
+  code = card.code_for(sum)
+  if not @codes.has(code) and not @codes.has(card.code_for(sum.turned_over())) { @codes.push(code) }
 }
 
 fn joined(saved: Saved, unsaved: Saved, _shared: Saved) -> Saved {
   var both = copy saved
-  for code in unsaved.codes { both.file(code) }
+  for code in unsaved.codes {
+    if not saved.codes.has(code) and card.parse(code.upper_ascii()) is some(sum) { both.file(sum) }
+  }
+
   both
 }

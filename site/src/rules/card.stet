@@ -5,7 +5,7 @@ import ./puzzle { Puzzle }
 import ./sum { Sum, has_solutions, is_unique }
 import ./trolley { Trolley, can_be_stacked }
 import ./vocabulary
-import ./word { Word, in_capitals }
+import ./word { in_capitals }
 
 pub type Refusal = unreadable | unknown_word(Text) | no_solution | several(count: Int)
 
@@ -67,15 +67,14 @@ pub fn read(code: Str) -> Puzzle fails Refusal {
   Puzzle.of(audit) else fail Refusal.several(audit.answers.size)
 }
 
-fn parse(code: Str) -> Sum? {
+// The sum that a code in capitals spells, whether or not it makes a fair card.
+pub fn parse(code: Str) -> Sum? {
   claim if result is some(sum) { code == code_of(sum) }
   claim every sum: Sum {
     if code == code_of(sum) { result == some(sum) }
   }
 
-  (upper, some(rest)) = code.cut('-') else return none
-  (lower, some(total)) = rest.cut('-') else return none
-  Sum { upper: try Word.parse(upper), lower: try Word.parse(lower), total: try Word.parse(total) }
+  Sum.parse_with(code, '-', '-')
 }
 
 // Nothing calls this. It's here for its claim, which covers every gateau from every trolley.

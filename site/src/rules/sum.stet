@@ -74,8 +74,23 @@ pub fn Sum.parse(text: Str) -> Sum? {
     if text == written(sum) { result == some(sum) }
   }
 
-  (upper, some(rest)) = text.cut('+') else return none
-  (lower, some(total)) = rest.cut('=') else return none
+  Sum.parse_with(text, '+', '=')
+}
+
+spec fn written_with(sum: Sum, plus: u8, equals: u8) -> [u8] {
+  in_capitals(sum.upper) + [plus] + in_capitals(sum.lower) + [equals] + in_capitals(sum.total)
+}
+
+// Reads three words in capitals, with these two signs between them.
+pub fn Sum.parse_with(text: Str, plus: u8, equals: u8) -> Sum? {
+  proved require plus < 'A' and equals < 'A'
+  claim if result is some(sum) { text == written_with(sum, plus, equals) }
+  claim every sum: Sum {
+    if text == written_with(sum, plus, equals) { result == some(sum) }
+  }
+
+  (upper, some(rest)) = text.cut(plus) else return none
+  (lower, some(total)) = rest.cut(equals) else return none
   Sum { upper: try Word.parse(upper), lower: try Word.parse(lower), total: try Word.parse(total) }
 }
 
