@@ -1,7 +1,7 @@
 // The face of a puzzle card: its sum, and a mark under each column.
 import icons { Icon }
+import ../rules/grudge_reasons { column_concerned }
 import ../rules/word { Letter, Word, letter_name }
-import ../rules/wording { column_concerned }
 import ./solving { solving }
 
 pub view StackedSum(work: solving) {

@@ -1,9 +1,9 @@
 // The working sheet, with a row of values for each letter and each carry.
 import ../rules/column { column_name }
+import ../rules/grudge_reasons { rows_concerned }
 import ../rules/key { Digit }
 import ../rules/sheet { Row, Standing }
 import ../rules/word { letter_name }
-import ../rules/wording { rows_concerned }
 import ./solving { solving }
 
 table standing_name(standing: Standing) -> Str {

@@ -3,10 +3,10 @@
 import ../cards/collection
 import ../keeping
 import ../rules/daybook { Daybook }
-import ../rules/hints
 import ../rules/progress { Progress }
 import ../rules/sum { Sum }
 import ../rules/trolley { Swap, Trolley, TrolleyNumber, is_made_from }
+import ../rules/whispers
 
 pub helper ledger(number: TrolleyNumber) {
   live dealt = Trolley.deal(number)
@@ -19,8 +19,8 @@ pub helper ledger(number: TrolleyNumber) {
   live swap = @kept.value.swap
   pub live trolley = progress.trolley_after(@dealt, @swap)
   pub live book = Daybook.read(@trolley, @kept.value.sums)
-  pub live unfound = hints.unfound(@trolley, @book)
-  pub live whisper = hints.whisper(@unfound, @kept.value.whispers)
+  pub live unfound = daybook.unfound(@trolley, @book)
+  pub live whisper = whispers.whisper(@unfound, @kept.value.whispers)
   pub live hints_taken = @kept.value.whispers.size
   pub live has_begun = @kept.value.has_begun(@trolley)
 

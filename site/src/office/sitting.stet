@@ -1,7 +1,7 @@
 // Play at one trolley: the slip, the bell and the receipt. Its ledger has what's saved.
+import ../rules/cherries
 import ../rules/daybook { goal_for }
 import ../rules/desk { Desk }
-import ../rules/hints
 import ../rules/slip { Line, Slip }
 import ../rules/sum { Sum }
 import ../rules/trolley { Swap, TrolleyNumber }
@@ -34,7 +34,7 @@ pub helper sitting(number: TrolleyNumber) {
 
   pub live is_near_miss = @desk.hearing is some(current)
     and current.verdict() is some(:no_solution | :several)
-    and hints.is_one_word_from(current.audit.sum, @unfound)
+    and cherries.is_one_word_from(current.audit.sum, @unfound)
 
   pub live can_ring = @desk.slip.sum() is not none and @desk.hearing is none
 

@@ -2,8 +2,8 @@
 import widgets/combobox { Combobox }
 import widgets/dialog { Dialog }
 import ../art/staff { Portrait }
+import ../rules/swap_offers
 import ../rules/trolley { Refusal, Swap }
-import ../rules/typing
 import ../rules/word { Word }
 import ./sitting { sitting }
 
@@ -20,7 +20,7 @@ pub view SwapDialog(play: sitting, on.close) {
   var chosen: Word? = none
   var typed = ""
   var refusal: Refusal? = none
-  live offered = typing.offers(@typed, play.trolley.words)
+  live offered = swap_offers.offers(@typed, play.trolley.words)
 
   fn choose(old_word: Word) {
     @chosen = old_word
@@ -34,7 +34,7 @@ pub view SwapDialog(play: sitting, on.close) {
 
   fn ask() {
     old_word = @chosen else fail Refusal.not_on_trolley
-    new_word = typing.typed_word(@typed) else fail Refusal.unknown_word
+    new_word = swap_offers.typed_word(@typed) else fail Refusal.unknown_word
     play.make_swap(Swap { old_word, new_word })
     on.close()
   }

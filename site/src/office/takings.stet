@@ -3,8 +3,8 @@ import fields
 import extra/data_table
 import ../art/cakes { Cherry, Slice }
 import ../rules/cake { Cake }
+import ../rules/cherries
 import ../rules/daybook { Entry, most_solutions_for_battenberg }
-import ../rules/hints
 import ./sitting { sitting }
 
 const rows_on_a_page = 10
@@ -81,7 +81,7 @@ view Book(play: sitting) {
         sum = @entries.get(row.place - 1)?.sum else return
         if field == "sum" {
           <button class="link again" on.click={play.copy_out(sum)}>{row.sum}</button>
-          if row.solutions != 1 and hints.is_one_word_from(sum, play.unfound) {
+          if row.solutions != 1 and cherries.is_one_word_from(sum, play.unfound) {
             <span class="cherry" role="img" aria-label="One word away"><Cherry/></span>
           }
         } else {

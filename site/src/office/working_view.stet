@@ -1,7 +1,7 @@
 // The sheet beside the slip. It shows a specimen until there's a sum to work on.
 import ../rules/key { Digit }
+import ../rules/possible_digits { PossibleDigits }
 import ../rules/word { letter_name }
-import ../rules/working { Row }
 import ./sitting { sitting }
 
 const row_height = 25
@@ -25,7 +25,7 @@ view Specimen() {
 }
 
 view Grid(play: sitting) {
-  live rows = working.rows(play.desk)
+  live rows = possible_digits.rows(play.desk)
 
   <h2>"What each letter can be"</h2>
   <svg viewBox="0 0 256 {row_height * max(10, @rows.size)}" role="list">
@@ -33,7 +33,7 @@ view Grid(play: sitting) {
   </svg>
 }
 
-view LetterRow(row: Row, top: Int) {
+view LetterRow(row: PossibleDigits, top: Int) {
   choices = if row.digits.is_empty() { "nothing" } else { row.digits.map(d => "{d}").join(" ") }
 
   <g

@@ -1,7 +1,7 @@
 // A friend's attempt at a puzzle card.
 import ./key { Digit, Key }
 import ./puzzle { Puzzle }
-import ./steps { carries_are_nought_or_one, goes_on_from, owed }
+import ./search_steps { carries_are_nought_or_one, goes_on_from, owed }
 import ./sum { solves }
 import ./word { Letter, Word }
 
@@ -99,7 +99,7 @@ pub fn Attempt.marks(self) -> List<Mark> {
 
     proof carries_are_nought_or_one(@puzzle.sum, @puzzle.answer, column + 1)
     carried = @carries_out_of(column, carries)
-    is_open = steps.blank_letter(@puzzle.sum, column, @key) is not none
+    is_open = search_steps.blank_letter(@puzzle.sum, column, @key) is not none
     marks.push(if is_open { :open } else if carried.is_empty() { :wrong } else { :balances })
     carries = if carried.is_empty() { @carries_past(column, carries) } else { carried }
   }
@@ -190,7 +190,7 @@ spec fn Attempt.has_true_carry(self, carries: [u8], column: Int) -> Bool {
 
 fn Attempt.carries_out_of(self, column: Size, carries_in: [u8]) -> List<u8> {
   proved require column < @puzzle.sum.width()
-  claim if steps.blank_letter(@puzzle.sum, column, @key) is not none {
+  claim if search_steps.blank_letter(@puzzle.sum, column, @key) is not none {
     result.is_empty()
   } else if @is_right_so_far() and @has_true_carry(carries_in, column) {
     @has_true_carry(result, column + 1)
@@ -205,7 +205,7 @@ fn Attempt.carries_out_of(self, column: Size, carries_in: [u8]) -> List<u8> {
   }
 
   sum = @puzzle.sum
-  if steps.blank_letter(sum, column, @key) is not none { return [] }
+  if search_steps.blank_letter(sum, column, @key) is not none { return [] }
   var carried = List<u8>()
   for at, carry in carries_in {
     invariant if @may_be_given_just(column, carries_in) {
@@ -213,7 +213,7 @@ fn Attempt.carries_out_of(self, column: Size, carries_in: [u8]) -> List<u8> {
         and carried.is_empty() == every given in carries_in[..at] { not @adds_up(column, given) }
     }
 
-    carry_out = steps.add_column(sum, column, carry, @key) else continue
+    carry_out = search_steps.add_column(sum, column, carry, @key) else continue
 
     // The last column has nowhere to carry to.
     if carry_out == 0 or column + 1 < sum.width() { carried.push(u8(carry_out)) }
@@ -228,7 +228,7 @@ fn Attempt.carries_past(self, column: Size, carries_in: [u8]) -> List<u8> {
     @may_be_given_just(column + 1, result)
   }
 
-  added = steps.addends_in(@puzzle.sum, column, @key) else return [0, 1]
+  added = search_steps.addends_in(@puzzle.sum, column, @key) else return [0, 1]
   carries_in.map(carry => u8((added + carry) / 10))
 }
 

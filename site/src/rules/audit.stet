@@ -1,23 +1,23 @@
 // The audit. It works through a sum from the units to the left, trying each free digit for each new
 // letter, and drops a way as soon as a column doesn't balance.
 import ./key { Digit, Key }
-import ./steps { add_column, blank_letter, goes_on_from, is_filled, lies_ahead, may_take }
+import ./search_steps { add_column, blank_letter, goes_on_from, is_filled, lies_ahead, may_take }
 import ./sum { Sum, solves }
 import ./word { Letter, alphabet_size }
 
 // What was still possible once a column, and all those to its right, had balanced.
-pub type Column {
+pub type ColumnTally {
   pub readonly ways: Size = 0,
   // For each letter, there's a bit for each digit that it has in one of those ways.
   digits_seen: [u16; alphabet_size] = [0; alphabet_size],
 }
 
-pub fn Column.allows(self, letter: Letter, digit: Digit) -> Bool {
+pub fn ColumnTally.allows(self, letter: Letter, digit: Digit) -> Bool {
   (@digits_seen[letter] >> digit) & 1 == 1
 }
 
 // Whether the column at `at` has a way left, and strikes out none of this answer's digits.
-pub spec fn leaves_open(column: Column, at: Int, sum: Sum, answer: Key) -> Bool {
+pub spec fn leaves_open(column: ColumnTally, at: Int, sum: Sum, answer: Key) -> Bool {
   column.ways > 0 and every letter: Letter {
     if sum.meets(letter, at + 1) and answer.digits[letter] is some(digit) {
       column.allows(letter, digit)
@@ -25,7 +25,7 @@ pub spec fn leaves_open(column: Column, at: Int, sum: Sum, answer: Key) -> Bool 
   }
 }
 
-spec fn has_grown(column: Column, before: Column) -> Bool {
+spec fn has_grown(column: ColumnTally, before: ColumnTally) -> Bool {
   column.ways >= before.ways and every letter: Letter {
     every digit: Digit {
       if before.allows(letter, digit) { column.allows(letter, digit) }
@@ -33,7 +33,7 @@ spec fn has_grown(column: Column, before: Column) -> Bool {
   }
 }
 
-fn Column.note(edit self, way: Key) {
+fn ColumnTally.note(edit self, way: Key) {
   claim @ways == old @ways + 1 and has_grown(self, old self)
   claim every letter: Letter {
     if way.digits[letter] is some(digit) { @allows(letter, digit) }
@@ -55,7 +55,7 @@ pub type Audit {
   pub readonly sum: Sum,
   pub readonly answers: Set<Key>,
   // The units come first.
-  pub readonly columns: List<Column>,
+  pub readonly columns: List<ColumnTally>,
 }
   // The audit has every answer that there is, and nothing else.
   claim every key: Key { @answers.has(key) == solves(key, @sum) }
@@ -70,7 +70,7 @@ pub fn Audit.of(sum: Sum) -> Audit {
   claim result.sum == sum
   claim terminates
 
-  var key = Key(), answers = Set<Key>(), columns = List.filled(sum.width(), Column {})
+  var key = Key(), answers = Set<Key>(), columns = List.filled(sum.width(), ColumnTally {})
   search(sum, 0, 0, edit key, edit answers, edit columns)
   Audit { sum, answers, columns }
 }
@@ -95,7 +95,7 @@ fn search(
   carry: Int,
   edit key: Key,
   edit answers: Set<Key>,
-  edit columns: List<Column>,
+  edit columns: List<ColumnTally>,
 ) {
   proved require carry >= 0 and is_filled(sum, key, column)
   proved require column < columns.size and columns.size == sum.width()
@@ -138,7 +138,7 @@ fn search(
     columns[column].note(key)
     search(sum, column + 1, carry_out, edit key, edit answers, edit columns)
   } else {
-    proof steps.a_full_key_goes_no_further(sum, key, column + 1)
+    proof search_steps.a_full_key_goes_no_further(sum, key, column + 1)
     if not sum.is_solved_by(key) { return }
     columns[column].note(key)
     answers.add(key)
@@ -157,8 +157,8 @@ spec fn notes_each_one(
   first: Size,
   answers_before: Set<Key>,
   answers: Set<Key>,
-  before: [Column],
-  columns: [Column],
+  before: [ColumnTally],
+  columns: [ColumnTally],
 ) -> Bool {
   spec last = columns.size - 1
   last >= 0

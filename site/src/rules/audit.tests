@@ -33,7 +33,7 @@ test "each column counts the ways that have balanced so far" {
   expect ways_of("A+A=B") == [4]
 }
 
-fn allowed(column: Column, name: Str) -> List<Int> {
+fn allowed(column: ColumnTally, name: Str) -> List<Int> {
   List.filled_by(10, digit => digit).filter(digit => column.allows(letter_of(name), digit))
 }
 

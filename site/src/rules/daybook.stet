@@ -111,3 +111,23 @@ pub proof fn earned_cake_is_kept(earned: Entry, trolley: Trolley, saved: [Text],
     alike_sums_have_the_same_count(kept.sum, kept.solutions, earned.sum, earned.solutions)
   }
 }
+
+// The trolley's unique sums that the player has yet to find.
+pub fn unfound(trolley: Trolley, book: Daybook) -> List<Sum> {
+  claim every sum in result { is_to_be_found(sum, trolley, book) }
+  claim every sum: Sum {
+    if is_to_be_found(sum, trolley, book) {
+      any listed in result { are_alike(listed, sum) }
+    }
+  }
+
+  claim every later in 0..result.size {
+    every earlier in 0..later { not are_alike(result[earlier], result[later]) }
+  }
+
+  trolley.puzzles.map(puzzle => puzzle.sum).filter(sum => not book.has(sum))
+}
+
+spec fn is_to_be_found(sum: Sum, trolley: Trolley, book: Daybook) -> Bool {
+  can_be_stacked(sum, trolley.words) and is_unique(sum) and not is_entered(sum, book)
+}

@@ -1,16 +1,16 @@
 // Mr Grudge's hints. Only a mistake and a long audit look at the answer.
 import ./column { Column }
-import ./doubt { doubts, mistakes }
+import ./column_ways { Narrowing }
+import ./distance_to_solved { doubts, mistakes }
 import ./key { Digit }
-import ./reasons {
+import ./sheet { Row, Sheet }
+import ./sum { solves }
+import ./true_hints {
   a_column_strikes_only_blank_rows, a_dead_end_shows_a_mistake, a_hint_brings_it_nearer,
   a_wrong_digit_is_left, follows, has_no_last_digit, is_carried_out, is_dead_end, is_last_digit,
   is_nearer, is_open, is_right, is_true_of, what_follows_is_sound, what_follows_settles_something,
 }
-import ./sheet { Row, Sheet }
-import ./sum { solves }
 import ./values { only }
-import ./ways { Narrowing }
 import ./word { Letter }
 
 pub data Guess { letter: Letter, digit: Digit }
@@ -146,7 +146,7 @@ fn deduce(sheet: Sheet) -> Deduction {
 
   if first is some(guess) { return :step(:last_digit(guess)) }
   for column in reverse 0..sheet.width() {
-    narrowings = ways.narrowings(sheet, column) else return :dead_end(:no_way(column))
+    narrowings = column_ways.narrowings(sheet, column) else return :dead_end(:no_way(column))
     if not narrowings.is_empty() { return :step(:column(column, narrowings)) }
   }
 

@@ -1,5 +1,5 @@
 // An audit as the player watches it, which is one column at a time.
-import ./audit { Audit, Column, Verdict }
+import ./audit { Audit, ColumnTally, Verdict }
 import ./key { Key }
 import ./sum { is_unique, solves }
 
@@ -41,7 +41,7 @@ pub fn Hearing.go_on(edit self) {
   }
 }
 
-pub fn Hearing.latest(self) -> read Column? {
+pub fn Hearing.latest(self) -> read ColumnTally? {
   claim if @columns_done == 0 {
     result is none
   } else {

@@ -1,6 +1,6 @@
 // What's saved of a trolley.
 import json { Json }
-import ./lists
+import ./saved_lists
 import ./sum { Sum, alike_sums_have_the_same_answers, is_unique }
 import ./trolley { Refusal, Swap, Trolley, allows, can_be_stacked, comes_of, is_made_from }
 import ./word { Word }
@@ -90,8 +90,8 @@ pub fn joined(dealt: Trolley, saved: Progress, unsaved: Progress, shared: Progre
   spec theirs = trolley_after(dealt, saved.swap)
   spec ours = trolley_after(dealt, unsaved.swap)
   spec both = trolley_after(dealt, result.swap)
-  claim result.sums == lists.joined(saved.sums, unsaved.sums)
-  claim result.whispers == lists.joined(saved.whispers, unsaved.whispers)
+  claim result.sums == saved_lists.joined(saved.sums, unsaved.sums)
+  claim result.whispers == saved_lists.joined(saved.whispers, unsaved.whispers)
   claim result.swap == saved.swap or result.swap == unsaved.swap
   claim if saved == shared and not saved.has_begun(theirs) { result.swap == unsaved.swap }
   claim if saved.has_begun(theirs) and keeps_its_words(unsaved, ours, theirs) {
@@ -103,8 +103,8 @@ pub fn joined(dealt: Trolley, saved: Progress, unsaved: Progress, shared: Progre
   claim keeps_its_words(unsaved, ours, both) or not keeps_its_words(saved, theirs, ours)
 
   Progress {
-    sums: lists.joined(saved.sums, unsaved.sums),
-    whispers: lists.joined(saved.whispers, unsaved.whispers),
+    sums: saved_lists.joined(saved.sums, unsaved.sums),
+    whispers: saved_lists.joined(saved.whispers, unsaved.whispers),
     swap: if unsaved_swap_stands(dealt, saved, unsaved, shared) {
       unsaved.swap
     } else {

@@ -1,7 +1,7 @@
 // A sum that has exactly one answer. The only way to get one is from a finished audit.
 import ./audit { Audit }
 import ./key { Digit, Key }
-import ./steps { carries_are_nought_or_one, owed }
+import ./search_steps { carries_are_nought_or_one, owed }
 import ./sum { Sum, is_unique, solves }
 
 pub type Puzzle { pub readonly sum: Sum, pub readonly answer: Key }
@@ -24,7 +24,7 @@ pub fn Puzzle.carry_into(self, column: Size) -> Digit {
   for right in 0..column {
     invariant carry == owed(@sum, @answer, right) and 0 <= carry <= 1
 
-    carry = steps.add_column(@sum, right, carry, @answer) else panic("the answer adds up")
+    carry = search_steps.add_column(@sum, right, carry, @answer) else panic("the answer adds up")
   }
 
   carry

@@ -2,7 +2,7 @@
 import ./attempt { Attempt }
 import ./column { Column }
 import ./key { Digit }
-import ./steps { carries_are_nought_or_one, owed }
+import ./search_steps { carries_are_nought_or_one, owed }
 import ./values { Values, all_digits, both_carries, only }
 import ./word { Letter, alphabet_size, longest_word }
 

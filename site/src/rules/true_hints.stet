@@ -1,11 +1,11 @@
 // What it means for a hint to be true and to be carried out, and why hints lead to the answer. This
 // is only for proofs.
 import ./column { Column }
-import ./doubt { doubts, doubts_fall, mistakes, mistakes_fall }
+import ./column_ways { Narrowing, has_a_way, the_answer_is_a_way }
+import ./distance_to_solved { doubts, doubts_fall, mistakes, mistakes_fall }
 import ./grudge { DeadEnd, Guess, Hint }
 import ./key { Digit }
 import ./sheet { Row, Sheet, the_truth_is_left }
-import ./ways { Narrowing, has_a_way, the_answer_is_a_way }
 import ./word { Letter }
 
 pub spec fn is_true_of(hint: Hint, sheet: Sheet) -> Bool {
@@ -23,7 +23,7 @@ pub spec fn follows(hint: Hint, sheet: Sheet) -> Bool {
     :last_digit(guess) => is_last_digit(guess, sheet)
     :column(column, narrowings) => has_a_way(sheet, column)
       and not narrowings.is_empty()
-      and every it in narrowings { ways.is_true_of(it, sheet, column) }
+      and every it in narrowings { column_ways.is_true_of(it, sheet, column) }
     else => false
   }
 }
@@ -128,7 +128,7 @@ pub proof fn a_wrong_digit_is_left(sheet: Sheet) {
 }
 
 pub proof fn a_column_strikes_only_blank_rows(sheet: Sheet, column: Column, narrowing: Narrowing) {
-  require has_a_way(sheet, column) and ways.is_true_of(narrowing, sheet, column)
+  require has_a_way(sheet, column) and column_ways.is_true_of(narrowing, sheet, column)
   claim sheet.has_row(narrowing.row) and sheet.written(narrowing.row) is none
 }
 

@@ -1,8 +1,8 @@
 // The ways that one column can add up, from what's left on a sheet.
 import ./column { Column }
 import ./key { Digit }
+import ./search_steps { carries_are_nought_or_one, every_column_adds_up }
 import ./sheet { Row, Sheet, the_truth_is_left }
-import ./steps { carries_are_nought_or_one, every_column_adds_up }
 import ./values { Values, only }
 import ./word { Word }
 

@@ -1,4 +1,4 @@
-// What Mr Grudge says of a hint, and what he points at.
+// The reason that Mr Grudge gives for a hint, and what he points at.
 import ./column { Column, column_name }
 import ./grudge { DeadEnd, Guess, Hint, Refutation }
 import ./sheet { Row }

@@ -1,15 +1,15 @@
 // The auditors' working, which says what each letter could still be.
-import ./audit { Column, leaves_open }
+import ./audit { ColumnTally, leaves_open }
 import ./desk { Desk }
 import ./key { Digit, Key }
 import ./slip { is_stacked_on }
 import ./sum { Sum, solves }
 import ./word { Letter }
 
-pub data Row { key letter: Letter, is_reached: Bool, digits: List<Digit> }
+pub data PossibleDigits { key letter: Letter, is_reached: Bool, digits: List<Digit> }
 
 // There's a row for each letter on the slip, once that's full.
-pub fn rows(desk: Desk) -> List<Row> {
+pub fn rows(desk: Desk) -> List<PossibleDigits> {
   claim if desk.slip.sum() is some(sum) { result.map(row => row.letter) == sum.letters() }
 
   // No digit of any solution is ever struck out.
@@ -22,7 +22,7 @@ pub fn rows(desk: Desk) -> List<Row> {
   }
 
   sum = desk.slip.sum() else return []
-  var listed = List<Row>()
+  var listed = List<PossibleDigits>()
   for letter in sum.letters() {
     listed.push(row_for(letter, sum, desk.hearing?.columns_done else 0, desk.hearing?.latest()))
   }
@@ -30,12 +30,17 @@ pub fn rows(desk: Desk) -> List<Row> {
   listed
 }
 
-spec fn keeps(row: Row, answer: Key) -> Bool {
+spec fn keeps(row: PossibleDigits, answer: Key) -> Bool {
   answer.digits[row.letter] is some(digit) and row.digits.has(digit)
 }
 
 // `latest` is the last of the columns that are done, if any are.
-fn row_for(letter: Letter, sum: Sum, columns_done: Size, latest: read Column?) -> Row {
+fn row_for(
+  letter: Letter,
+  sum: Sum,
+  columns_done: Size,
+  latest: read ColumnTally?,
+) -> PossibleDigits {
   claim result.letter == letter
   claim every answer: Key {
     if sum.uses(letter)
@@ -57,5 +62,5 @@ fn row_for(letter: Letter, sum: Sum, columns_done: Size, latest: read Column?) -
     if is_open { digits.push(digit) }
   }
 
-  Row { letter, is_reached, digits }
+  PossibleDigits { letter, is_reached, digits }
 }
