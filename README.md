@@ -240,7 +240,7 @@ slowest took 40 ms. A swap on each of the first 60 trolleys typically took 75 ms
 ### Only tested
 
 - That a number always deals the same trolley. 109 of them are
-  [pinned](site/src/rules/golden/trolleys.txt), with the whole vocabulary.
+  [pinned](site/src/rules/trolley/golden/trolleys.txt), with the whole vocabulary.
 - The ways left under the other columns, which are compared with a brute-force model, and that the
   working strikes out the digits that it should.
 - That a card draws each mark under its own column. Which letter is revealed, and that its digit is
@@ -248,7 +248,7 @@ slowest took 40 ms. A swap on each of the first 60 trolleys typically took 75 ms
 - That Mr Grudge takes the first step that applies, with the right row, column or digit, and strikes
   all that a column rules out. Which digits would follow in a trial, where it fails, and that a long
   audit comes only when no trial does. Each hint is compared with a
-  [plain model](site/src/rules/grudge_model.tests) on six cards, from blank and from random muddles.
+  [plain model](site/src/rules/card/grudge_model.tests) on six cards, from blank and from random muddles.
 - The grade, the order of the rows, what a tap does, and that strikes and counts read back as saved.
 - That a digit goes to the letter that was chosen last, and nowhere after a stray letter. That's in
   either case and wherever the focus is, unless a dialog is open. Runs of typing and tapping are

@@ -9,7 +9,7 @@ import ./cards/collection
 import ./dialogs { Rules, TrolleyChooser }
 import ./keeping
 import ./office/office { Office }
-import ./rules/trolley { TrolleyNumber }
+import ./rules/trolley/trolley { TrolleyNumber }
 import ./today
 
 const config = site.Config { base: "./" }

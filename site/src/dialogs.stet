@@ -1,7 +1,7 @@
 // The dialogs that the masthead opens.
 import router
 import widgets/dialog { Dialog }
-import ./rules/trolley { TrolleyNumber, last_number }
+import ./rules/trolley/trolley { TrolleyNumber, last_number }
 import ./today
 
 pub view TrolleyChooser(on.close) {

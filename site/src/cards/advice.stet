@@ -1,6 +1,6 @@
 // Mr Grudge's corner of a card: his button, the help that has been taken, and his latest hint.
 import ../art/staff { Portrait }
-import ../rules/grudge_reasons { reason }
+import ../rules/card/grudge_reasons { reason }
 import ./solving { solving }
 
 pub view Advice(work: solving) {

@@ -1,6 +1,6 @@
 // The screen that lists the player's cards.
 import ../art/cakes { Slice }
-import ../rules/card
+import ../rules/card/card
 import ./collection
 import ./grade_badge { GradeBadge }
 

@@ -1,6 +1,6 @@
 // The face of a puzzle card: its sum, and a mark under each column.
 import icons { Icon }
-import ../rules/grudge_reasons { column_concerned }
+import ../rules/card/grudge_reasons { column_concerned }
 import ../rules/word { Letter, Word, letter_name }
 import ./solving { solving }
 

@@ -1,6 +1,6 @@
 // The screen that a card's link opens.
-import ../rules/card { Refusal }
-import ../rules/puzzle { Puzzle }
+import ../rules/audit/puzzle { Puzzle }
+import ../rules/card/card { Refusal }
 import ./card_view { CardView }
 import ./forgery { Forgery }
 

@@ -1,7 +1,7 @@
 // A puzzle card, with each of its parts in its place.
 import icons { Icon }
-import ../rules/card
-import ../rules/puzzle { Puzzle }
+import ../rules/audit/puzzle { Puzzle }
+import ../rules/card/card
 import ./advice { Advice }
 import ./card_face { StackedSum }
 import ./grade_badge { GradeBadge }

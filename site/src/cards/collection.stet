@@ -1,8 +1,8 @@
 // The cards that the player has earned, from every trolley.
 import json { Json }
 import ../keeping
-import ../rules/card
-import ../rules/puzzle { Puzzle }
+import ../rules/audit/puzzle { Puzzle }
+import ../rules/card/card
 import ../rules/sum { Sum }
 
 data Saved { codes: List<Text> = [] }

@@ -1,6 +1,6 @@
 // What Mr Grudge says of a link that isn't a fair card.
 import ../art/staff { Portrait }
-import ../rules/card { Refusal }
+import ../rules/card/card { Refusal }
 
 pub view Forgery(why: Refusal) {
   <main class="tablecloth">

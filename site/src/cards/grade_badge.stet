@@ -1,6 +1,6 @@
 // A card's grade, as it's stamped on the card and in the box.
-import ../rules/grade
-import ../rules/puzzle { Puzzle }
+import ../rules/audit/puzzle { Puzzle }
+import ../rules/card/grade
 
 pub view GradeBadge(puzzle: Puzzle, ...small) {
   live graded = grade.of(puzzle)

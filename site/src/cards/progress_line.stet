@@ -1,6 +1,6 @@
 // The line above a card's keypad, which says how the attempt stands.
-import ../rules/attempt { Attempt }
 import ../rules/cake { Cake }
+import ../rules/card/attempt { Attempt }
 import ../rules/word { Letter, letter_name }
 
 // `named` is the letter that was last typed, tapped or revealed.

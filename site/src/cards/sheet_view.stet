@@ -1,8 +1,8 @@
 // The working sheet, with a row of values for each letter and each carry.
+import ../rules/card/grudge_reasons { rows_concerned }
+import ../rules/card/sheet { Row, Standing }
 import ../rules/column { column_name }
-import ../rules/grudge_reasons { rows_concerned }
 import ../rules/key { Digit }
-import ../rules/sheet { Row, Standing }
 import ../rules/word { letter_name }
 import ./solving { solving }
 

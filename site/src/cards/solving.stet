@@ -1,14 +1,14 @@
 // The state of someone's work on one puzzle card.
 import json { Json }
 import ../keeping
-import ../rules/attempt { Attempt }
-import ../rules/card
-import ../rules/grudge { Hint }
-import ../rules/help { Help }
+import ../rules/audit/puzzle { Puzzle }
+import ../rules/card/attempt { Attempt }
+import ../rules/card/card
+import ../rules/card/grudge { Hint }
+import ../rules/card/help { Help }
+import ../rules/card/notes { Notes }
+import ../rules/card/sheet { Row, Sheet }
 import ../rules/key { Digit }
-import ../rules/notes { Notes }
-import ../rules/puzzle { Puzzle }
-import ../rules/sheet { Row, Sheet }
 import ../rules/sum { Sum }
 import ../rules/word { Letter }
 

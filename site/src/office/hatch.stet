@@ -1,7 +1,7 @@
 // The serving hatch, where Dot the tea lady says how much is left to find, and drops hints.
 import widgets/toasts
 import ../art/staff { Portrait }
-import ../rules/daybook { goal_for }
+import ../rules/trolley/daybook { goal_for }
 import ./sitting { sitting }
 import ./swap_dialog { SwapDialog, reason_for }
 

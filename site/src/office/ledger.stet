@@ -2,11 +2,11 @@
 // is made here, and so is all filing of its gateaux's cards.
 import ../cards/collection
 import ../keeping
-import ../rules/daybook { Daybook }
-import ../rules/progress { Progress }
 import ../rules/sum { Sum }
-import ../rules/trolley { Swap, Trolley, TrolleyNumber, is_made_from }
-import ../rules/whispers
+import ../rules/trolley/daybook { Daybook }
+import ../rules/trolley/progress { Progress }
+import ../rules/trolley/trolley { Swap, Trolley, TrolleyNumber, is_made_from }
+import ../rules/trolley/whispers
 
 pub helper ledger(number: TrolleyNumber) {
   live dealt = Trolley.deal(number)

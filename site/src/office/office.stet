@@ -1,6 +1,6 @@
 // The office, where the game is played.
 import ../art/sprinkles { Sprinkles }
-import ../rules/trolley { TrolleyNumber }
+import ../rules/trolley/trolley { TrolleyNumber }
 import ./hatch { Hatch }
 import ./receipt { Receipt }
 import ./sitting { sitting }

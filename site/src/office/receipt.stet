@@ -2,8 +2,8 @@
 import widgets/dialog { Dialog }
 import ../art/cakes { Slice }
 import ../rules/cake { Cake }
-import ../rules/daybook { goal_for }
-import ../rules/trolley { last_number }
+import ../rules/trolley/daybook { goal_for }
+import ../rules/trolley/trolley { last_number }
 import ../sharing
 import ./sitting { sitting }
 

@@ -1,11 +1,11 @@
 // What the accountants have to say at each point.
 import ../art/staff { Mood, Person }
-import ../rules/audit { Audit }
+import ../rules/audit/audit { Audit }
+import ../rules/audit/hearing { Hearing }
+import ../rules/audit/objection { Objection }
+import ../rules/audit/slip { Slip }
 import ../rules/column { column_name }
-import ../rules/daybook { Entry }
-import ../rules/hearing { Hearing }
-import ../rules/objection { Objection }
-import ../rules/slip { Slip }
+import ../rules/trolley/daybook { Entry }
 
 pub data Remark { speaker: Person, mood: Mood, text: Text }
 

@@ -1,10 +1,10 @@
 // Play at one trolley: the slip, the bell and the receipt. Its ledger has what's saved.
-import ../rules/cherries
-import ../rules/daybook { goal_for }
-import ../rules/desk { Desk }
-import ../rules/slip { Line, Slip }
+import ../rules/audit/desk { Desk }
+import ../rules/audit/slip { Line, Slip }
 import ../rules/sum { Sum }
-import ../rules/trolley { Swap, TrolleyNumber }
+import ../rules/trolley/cherries
+import ../rules/trolley/daybook { goal_for }
+import ../rules/trolley/trolley { Swap, TrolleyNumber }
 import ../rules/word { Word }
 import ./ledger { ledger }
 

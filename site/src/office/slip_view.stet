@@ -1,10 +1,10 @@
 // The slip on the desk, where the sum is stacked.
 import icons { Icon }
 import ../art/cakes { Cherry }
-import ../rules/audit { Verdict }
-import ../rules/card
-import ../rules/hearing { Hearing }
-import ../rules/slip { Line }
+import ../rules/audit/audit { Verdict }
+import ../rules/audit/hearing { Hearing }
+import ../rules/audit/slip { Line }
+import ../rules/card/card
 import ../rules/sum { number }
 import ../rules/word { letter_name, longest_word }
 import ./sitting { sitting }

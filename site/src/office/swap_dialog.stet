@@ -2,8 +2,8 @@
 import widgets/combobox { Combobox }
 import widgets/dialog { Dialog }
 import ../art/staff { Portrait }
-import ../rules/swap_offers
-import ../rules/trolley { Refusal, Swap }
+import ../rules/trolley/swap_offers
+import ../rules/trolley/trolley { Refusal, Swap }
 import ../rules/word { Word }
 import ./sitting { sitting }
 

@@ -3,8 +3,8 @@ import fields
 import extra/data_table
 import ../art/cakes { Cherry, Slice }
 import ../rules/cake { Cake }
-import ../rules/cherries
-import ../rules/daybook { Entry, most_solutions_for_battenberg }
+import ../rules/trolley/cherries
+import ../rules/trolley/daybook { Entry, most_solutions_for_battenberg }
 import ./sitting { sitting }
 
 const rows_on_a_page = 10

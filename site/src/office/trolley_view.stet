@@ -1,6 +1,6 @@
 // The trolley, with its shelves of words.
 import ../art/cakes { Cloche, Slice }
-import ../rules/daybook { goal_for }
+import ../rules/trolley/daybook { goal_for }
 import ./sitting { sitting }
 
 pub view TrolleyView(play: sitting) {

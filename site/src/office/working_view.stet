@@ -1,6 +1,6 @@
 // The sheet beside the slip. It shows a specimen until there's a sum to work on.
+import ../rules/audit/possible_digits { PossibleDigits }
 import ../rules/key { Digit }
-import ../rules/possible_digits { PossibleDigits }
 import ../rules/word { letter_name }
 import ./sitting { sitting }
 

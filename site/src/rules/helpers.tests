@@ -1,9 +1,9 @@
-import ./attempt { Attempt }
-import ./card
+import ./card/attempt { Attempt }
+import ./card/card
+import ./card/sheet { Row, Sheet }
 import ./key { Key }
-import ./sheet { Row, Sheet }
 import ./sum { Sum }
-import ./trolley { Swap }
+import ./trolley/trolley { Swap }
 import ./word { Letter, Word }
 
 pub fn sum_of(text: Str) -> Sum { Sum.parse(text) else panic("{text} isn't a sum") }
