@@ -74,14 +74,6 @@ fn fits(tab: BrowserTab, target: Str, width: F64) -> Bool {
   box.x >= 0.0 and box.x + box.width <= width
 }
 
-test "the game goes on when the browser won't save" {
-  tab = open_trolley_four()
-  tab.set_storage_full(true)
-  audit(tab, "SEED TEN NEST")
-  audit(tab, "NEST USE LATER")
-  expect tab.is_visible("Gateau × 2") and tab.is_visible("Card box (2)")
-}
-
 test "clicking about at random breaks nothing" {
   set_time_limit(180s)
   open_tab(each("/?trolley=4", "/?card=SEND-MORE-MONEY")).run_random_steps(80)

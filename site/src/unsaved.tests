@@ -16,7 +16,8 @@ test "with storage full, cake, hints and digits outlast a tour, and are saved on
   tab.click("Ask Dot for a hint")
   expect tab.is_visible(warning)
   tab.click("Its puzzle card")
-  type_keys(tab, "d2")
+  type_keys(tab, "d2t9")
+  expect boxes(tab) == "SEED2T9ENNEST9"
   open_box(tab)
   wheel_in(tab, 5)
   expect day_book(tab) == [] and tab.count(css(".whisper")) == 0
@@ -28,7 +29,7 @@ test "with storage full, cake, hints and digits outlast a tour, and are saved on
   expect tab.texts(css(".whisper")) == ["? + ? = LATER"]
   open_box(tab)
   tab.click("SEED + TEN = NEST")
-  expect boxes(tab) == "SEED2TENNEST" and tab.is_visible(warning)
+  expect boxes(tab) == "SEED2T9ENNEST9" and tab.is_visible(warning)
 
   tab.click("The office")
   tab.set_storage_full(false)
@@ -99,6 +100,7 @@ test "the third gateau brings the receipt, whether or not it's saved" {
   tab = open_trolley_four()
   tab.set_storage_full(true)
   for words in ["SEED TEN NEST", "NEST USE LATER"] { audit(tab, words) }
+  expect tab.is_visible("Gateau × 2") and tab.is_visible("Card box (2)")
   open_box(tab)
   tab.click("The office")
   tab.set_storage_full(each(true, false))

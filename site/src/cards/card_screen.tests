@@ -17,13 +17,6 @@ test "a unique sum becomes a card, which a friend opens blank" {
   expect boxes(open_tab(tab.address(), browser: "friend")) == "SEEDTENNEST"
 }
 
-test "a card can be worked on when the browser won't save" {
-  tab = open_money()
-  tab.set_storage_full(true)
-  type_keys(tab, "d7y2")
-  expect boxes(tab) == "SEND7MOREMONEY2"
-}
-
 test "a link in any case is the same card, and opening it doesn't file it" {
   tab = open_tab("/?card=send-More-money")
   type_keys(tab, "d7")

@@ -35,7 +35,7 @@ test "a carry out of the last column is marked wrong" {
   expect Attempt.read(puzzle, "-2----6").marks()[4] == :wrong
 }
 
-test "hints lead from any muddle to the answer" (digits: [Digit; 8]) {
+test "reveals lead from any muddle to the answer" (digits: [Digit; 8]) {
   var attempt = money(digits: digits.map(digit => "{digit}").join("")).attempt
   for _ in 0..8 {
     expect attempt.is_solved() == attempt.marks().all(mark => mark == :balances)

@@ -46,7 +46,7 @@ test "with a good start, nine hints solve the card and none is a trial" {
   expect hints.size == 9 and hints[3] == :last_digit(guess("N", 6)) and not hints.any(is_hard)
 }
 
-test "cards take as many trials and long audits as the ticket says" {
+test "a card of each grade takes just so many trials and long audits" {
   (code, count) =
     each(("NET-TEN-TONE", 0), ("SEND-MORE-MONEY", 4), ("AREA-NEED-EARN", 5), ("NEST-USE-LATER", 6))
   expect hints_to_solve(sheet_of(code)).count(is_hard) == count

@@ -1,5 +1,5 @@
-// Mr Grudge against a slow, plain model, which is written from the ticket and shares no code with
-// him.
+// Mr Grudge against a slow, plain model, which shares no code with him. It's written from "The
+// working sheet" and "Asking Mr Grudge" in README.md.
 import ../helpers { left_on, sheet_of }
 import ../key { Digit }
 import ../word { letter_name }

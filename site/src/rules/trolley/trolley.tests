@@ -33,13 +33,9 @@ test "a trolley has nine different words from the vocabulary" {
   expect words.all(it => vocabulary.words.has(it))
 }
 
-test "a number always deals the same trolley, since links and saved games rely on that" {
-  expect Trolley.deal(4).words.map(it => it.text()).join(" ")
-    == "TEN USE LEND NEST SEED LATER LATTE LEASE SETTLE"
-}
-
 // Each line has a number, its words, and its unique sums in the order that Dot hints at them. These
-// are what players have been dealt. If they no longer match, mend the dealer and not the file.
+// are what players have been dealt, and links and saved games rely on them. If they no longer
+// match, mend the dealer and not the file.
 //
 // It has the first sixty, every 2,500th and the last. It also has three whose search takes over
 // 4,000 tries, and six, such as 810, where the dealer gives up and uses the house puzzle.
@@ -67,10 +63,6 @@ test "the vocabulary has the words that it always had, in the same order" {
 test "a dealer who finds nothing falls back on the house puzzle" {
   trolley = Trolley.deal(1, patience: 0)
   expect trolley.puzzles[0].sum == sum_of("SEND+MORE=MONEY") and trolley.words.size == 9
-}
-
-test "the vocabulary lists no word twice" {
-  expect Set.of(vocabulary.words).size == vocabulary.words.size
 }
 
 test "a swap puts the new word in the old one's place, and the sums are counted afresh" {
