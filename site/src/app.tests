@@ -1,9 +1,27 @@
 import test_tabs { BrowserTab, css, open_blank_tab, open_tab }
-import ./cards/card_helpers { boxes }
+import ./cards/card_helpers { boxes, progress_line, type_keys }
 import ./office/helpers { audit, open_trolley_four }
 import ./saves { StoredBook, store_book, store_box, store_digits }
 
 with test_tabs
+
+test "README.md's example runs as shown" {
+  tab = open_trolley_four()
+  audit(tab, "TEN USE LEND")
+  expect tab.texts(css(".stamp, .place")) == ["1 of 26", "Several"]
+  expect tab.is_visible("Seed cake × 1")
+  audit(tab, "SEED TEN NEST")
+  expect tab.texts(css(".count i")).reversed() == ["64", "238", "12", "1"]
+  expect tab.texts(css(".stamp, .answer")) == ["6882 + 987 = 7869", "Exactly one"]
+  tab.click("Its puzzle card")
+  tab.click("Copy a link for a friend")
+  expect (tab.copied() else "").ends_with("/?card=SEED-TEN-NEST")
+
+  friend = open_tab("/?card=SEED-TEN-NEST", browser: "friend")
+  expect boxes(friend) == "SEEDTENNEST"
+  type_keys(friend, "s6e8d2t9n7")
+  expect progress_line(friend) == "It balances. The gateau is yours."
+}
 
 test "a link names its trolley" {
   tab = open_trolley_four()
